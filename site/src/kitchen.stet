@@ -1,0 +1,80 @@
+// Where everything is at one moment, and the two moves that can change that.
+import ./groceries { Item, Kind }
+
+pub const counter_size = 3
+
+// The fridge's spots are numbered first, and the counter's come after them. A spot holds one item
+// at most, so two items can't be in the same place.
+pub type Kitchen { pub readonly spots: List<Item?> }
+  claim @spots.size >= counter_size
+
+pub type Move = carry(from: Int, to: Int) | turn(spot: Int)
+
+// A full fridge, and an empty counter.
+pub fn Kitchen.new(items: [Item]) -> Kitchen {
+  claim result.fridge_size() == items.size and result.is_tidy()
+  claim every spot, item in items { result.at(spot) == item }
+
+  var spots = items.map(item => some(item))
+  spots.grow_by(counter_size, none)
+  Kitchen { spots }
+}
+
+pub fn Kitchen.fridge_size(self) -> Int { @spots.size - counter_size }
+
+pub fn Kitchen.at(self, spot: Int) -> Item? {
+  if 0 <= spot < @spots.size { @spots[spot] } else { none }
+}
+
+pub fn Kitchen.is_free(self, spot: Int) -> Bool { 0 <= spot < @spots.size and @spots[spot] is none }
+
+// Whether the fridge is full, and nothing is left on the counter.
+pub fn Kitchen.is_tidy(self) -> Bool {
+  every spot, held in @spots { (held is none) == (spot >= @fridge_size()) }
+}
+
+pub fn Kitchen.allows(self, move: Move) -> Bool {
+  match move {
+    :carry(from, to) => @at(from) is not none and @is_free(to)
+    :turn(spot) => @at(spot) is some(item) and item.kind.is_lopsided
+  }
+}
+
+// The kitchen after a move, or none if the move isn't allowed.
+pub fn Kitchen.after(self, move: Move) -> Kitchen? {
+  claim (result is not none) == @allows(move)
+  claim if result is some(next) { has_same_items(next, self) }
+
+  if not @allows(move) { return none }
+  var spots = copy @spots
+  match move {
+    :carry(from, to) => spots.swap(from, to)
+    :turn(spot) => spots[spot] = spots[spot].map(item => item.turned())
+  }
+
+  Kitchen { spots }
+}
+
+pub fn Move.opposite(self) -> Move {
+  match self {
+    :carry(from, to) => :carry(to, from)
+    :turn(spot) => :turn(spot)
+  }
+}
+
+pub proof fn every_move_can_be_undone(kitchen: Kitchen, move: Move) {
+  claim if kitchen.after(move) is some(next) { next.after(move.opposite()) == kitchen }
+}
+
+spec fn identity(held: Item?) -> (Int, Kind)? { held.map(item => (item.id, item.kind)) }
+
+// Nothing has appeared, vanished or become something else.
+pub spec fn has_same_items(a: Kitchen, b: Kitchen) -> Bool {
+  is_permutation(a.spots.map(identity), b.spots.map(identity))
+}
+
+// The kitchen after all of the moves, or none if one of them isn't allowed.
+pub spec fn played(kitchen: Kitchen, moves: [Move]) -> Kitchen? {
+  first = moves.first() else return kitchen
+  played(try kitchen.after(first), moves[1..])
+}
