@@ -1,0 +1,128 @@
+// The week's seven parties, and how a number becomes one of them.
+import random { Rng }
+import ./fridges { Fridge }
+import ./party { Dance, Party, Step }
+
+pub table Night | label: Str  | title: Str                | fridge: Fridge {
+  monday        | "Monday"    | "A quiet get-together"    | :compact
+  tuesday       | "Tuesday"   | "Strictly ballroom"       | :compact
+  wednesday     | "Wednesday" | "Somebody starts a conga" | :wide
+  thursday      | "Thursday"  | "The barn dance"          | :wide
+  friday        | "Friday"    | "Disco on ice"            | :tall
+  saturday      | "Saturday"  | "Saturday night freezer"  | :tall
+  sunday        | "Sunday"    | "The grand ball"          | :grand
+}
+
+// Each night has dances that keep the groups and dances that break them, so that the two kinds of
+// memory can always be compared.
+table program(night: Night) -> List<Step> {
+  :monday    => [:pirouette, :gatecrash, :tango]
+  :tuesday   => [:pirouette, :hop, :waltz]
+  :wednesday => [:pirouette, :conga, :tango, :tango]
+  :thursday  => [:line_dance, :gatecrash]
+  :friday    => [:pirouette, :pirouette, :gatecrash, :hop, :waltz, :tango]
+  :saturday  => [:pirouette, :line_dance, :conga, :tango]
+  :sunday    => [:pirouette, :pirouette, :line_dance, :gatecrash, :conga, :tango]
+}
+
+pub fn Night.next(self) -> Night? { Night.all.get(Int(self) + 1) }
+
+// The same night and seed always give the same party, so this is all that a link has to hold.
+pub data Ticket { night: Night, seed: u32 }
+
+pub fn Ticket.code(self) -> Text { "{@night.name}-{@seed}" }
+
+pub fn Ticket.parse(code: Str) -> Ticket? {
+  (night, some(seed)) = code.cut('-') else return none
+  Ticket { night: try Night.from_name(night), seed: try u32.of(try seed.to_int()) }
+}
+
+pub fn Ticket.party(self) -> Party {
+  var rng = random.stream(@seed, Int(@night))
+  loop {
+    if throw_party(@night, edit rng) is some(party) { return party }
+  }
+}
+
+// Returns none if the earlier dances happen to leave too few dancers for a later one.
+fn throw_party(night: Night, edit rng: Rng) -> Party? {
+  var party = Party(night.fridge.stock(edit rng))
+  for step in program(night) {
+    spots = try choose_spots(step, night.fridge, party, edit rng)
+    party.dance(Dance { step, spots })
+  }
+
+  party
+}
+
+fn choose_spots(step: Step, fridge: Fridge, party: Party, edit rng: Rng) -> List<Int>? {
+  var floor = List<List<Int>>()
+  for zone in 0..fridge.zone_count() {
+    floor.push(fresh_dancers(fridge.spots_in(zone), party, edit rng))
+  }
+
+  (shelves, door) = (floor[..fridge.shelves], floor[fridge.shelves..])
+  match step {
+    :tango => from_one_zone(floor, 2, edit rng)
+    :waltz => from_one_zone(floor, 3, edit rng)
+    :line_dance => two_whole_shelves(fridge, edit rng)
+    :hop => one_from_each(shelves, 2, edit rng)
+    :gatecrash => (try one_from_each(door, 1, edit rng)) + (try one_from_each(shelves, 1, edit rng))
+    :conga => one_from_each(floor, 3, edit rng)
+    :pirouette => [try rng.choice(unturned(party))]
+  }
+}
+
+// One spot for each kind that hasn't left its place, in a random order. If both of two twins
+// danced, they might swap unseen, or open a shortcut that beat the stated number of moves.
+fn fresh_dancers(spots: [Int], party: Party, edit rng: Rng) -> List<Int> {
+  original = party.original()
+  rings = party.acts.filter(act => act.dance.step != :pirouette)
+  var taken = rings.flat_map(act => act.dance.spots).map(spot => original.at(spot)?.kind)
+  var fresh = List<Int>()
+  for spot in shuffled(spots, edit rng) {
+    kind = original.at(spot)?.kind
+    if not taken.has(kind) {
+      taken.push(kind)
+      fresh.push(spot)
+    }
+  }
+
+  fresh
+}
+
+fn from_one_zone(zones: [List<Int>], count: Size, edit rng: Rng) -> List<Int>? {
+  zone = try rng.choice(zones.filter(dancers => dancers.size >= count))
+  zone[..count].list()
+}
+
+fn one_from_each(zones: [List<Int>], count: Size, edit rng: Rng) -> List<Int>? {
+  firsts = zones.filter_map(dancers => dancers.first())
+  if firsts.size < count { none } else { rng.sample(firsts, count) }
+}
+
+// The ring zigzags between the shelves, so each group arrives whole but in a new order. It needs
+// both shelves to itself, so a program has it before any other dance that moves things.
+fn two_whole_shelves(fridge: Fridge, edit rng: Rng) -> List<Int> {
+  shelves = rng.sample(List.filled_by(fridge.shelves, shelf => shelf), 2)
+  first = shuffled(fridge.spots_in(shelves[0]), edit rng)
+  second = shuffled(fridge.spots_in(shelves[1]), edit rng)
+  List.filled_by(2 * first.size, i => if i % 2 == 0 { first[i / 2] } else { second[i / 2] })
+}
+
+// The spots of what could still turn around. A program has its pirouettes before anything has
+// moved.
+fn unturned(party: Party) -> List<Int> {
+  original = party.original()
+  List
+    .filled_by(original.fridge_size(), spot => spot)
+    .filter(
+      spot => original.allows(:turn(spot)) and original.at(spot) == party.scrambled().at(spot)
+    )
+}
+
+fn shuffled(spots: [Int], edit rng: Rng) -> List<Int> {
+  var order = spots.list()
+  rng.shuffle(edit order)
+  order
+}

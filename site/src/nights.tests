@@ -1,0 +1,84 @@
+import ./groceries { Group, Kind }
+import ./kitchen { Kitchen }
+
+expect Night.all.map(night => Ticket { night, seed: 1 }.party().par()) == [7, 8, 11, 12, 15, 17, 21]
+
+test "a ticket's code reads back" (ticket: Ticket) { expect Ticket.parse(ticket.code()) == ticket }
+
+test "a damaged code is refused" {
+  for code in ["", "monday", "monday-", "someday-4", "monday--4", "monday-4294967296", "monday-x"] {
+    expect Ticket.parse(code) is none
+  }
+}
+
+fn groups_in(kitchen: Kitchen, fridge: Fridge, zone: Int) -> List<Group> {
+  fridge.spots_in(zone).filter_map(spot => kitchen.at(spot)?.kind.group)
+}
+
+test "each dance, by itself, keeps or breaks the groups as it says" (ticket: Ticket) {
+  (fridge, party) = (ticket.night.fridge, ticket.party())
+  for act in party.acts {
+    var alone = Party(party.original())
+    alone.dance(act.dance)
+    is_mixed = any zone in 0..fridge.zone_count() {
+      Set.of(groups_in(alone.scrambled(), fridge, zone)).size > 1
+    }
+
+    expect is_mixed == (act.dance.step.effect == :breaks_groups)
+  }
+
+  expect party.acts.any(act => act.dance.step.effect == :keeps_groups)
+  expect party.acts.any(act => act.dance.step.effect == :breaks_groups)
+}
+
+test "every change can be seen, and nothing is moved by two dances" (ticket: Ticket) {
+  party = ticket.party()
+  (turns, rings) = (party.acts.filter(is_turn), party.acts.filter(act => not is_turn(act)))
+  (before, after) = (kinds_in(party.original()), kinds_in(party.scrambled()))
+  changed = List.filled_by(before.size, spot => spot).filter(spot => before[spot] != after[spot])
+  expect rings.flat_map(act => act.dance.spots).sorted() == changed
+
+  turned = party.scrambled().spots.filter(held => not party.original().spots.has(held))
+  expect turned.size == turns.size
+}
+
+fn is_turn(act: party.Act) -> Bool { act.dance.step == :pirouette }
+
+fn kinds_in(kitchen: Kitchen) -> List<Kind?> { kitchen.spots.map(held => held?.kind) }
+
+// A plain search, which knows nothing of dances. It gives up on a branch only when there are more
+// spots to fill than carries left, and it treats the counter's free spots as all alike.
+fn can_sort(
+  now: List<Kind?>,
+  goal: [Kind?],
+  carries: Int,
+  edit seen: Set<(List<Kind?>, Int)>,
+) -> Bool {
+  spots = List.filled_by(now.size, spot => spot)
+  wrong = spots.count(spot => goal[spot] is not none and now[spot] != goal[spot])
+  if wrong > carries or seen.has((now, carries)) { return false }
+  if wrong == 0 { return true }
+  seen.add((now, carries))
+
+  free = spots.filter(spot => now[spot] is none)
+  counter = free.first_where(spot => goal[spot] is none)
+  for to in free.filter(spot => goal[spot] is not none or spot == counter) {
+    for from in spots.filter(spot => now[spot] is not none) {
+      var next = copy now
+      next.swap(from, to)
+      if can_sort(next, goal, carries - 1, edit seen) { return true }
+    }
+  }
+
+  false
+}
+
+test "no shorter way back exists" {
+  set_time_limit(2m)
+  party = Ticket { night: Night.all[each(0..7)], seed: u32(each(0..3)) }.party()
+  (now, goal) = (kinds_in(party.scrambled()), kinds_in(party.original()))
+  carries = party.par() - party.acts.count(is_turn)
+  var seen = Set<(List<Kind?>, Int)>()
+  expect not can_sort(now, goal, carries - 1, edit seen)
+  expect can_sort(now, goal, carries, edit seen)
+}
