@@ -22,6 +22,8 @@ pub fn Kitchen.new(items: [Item]) -> Kitchen {
 
 pub fn Kitchen.fridge_size(self) -> Int { @spots.size - counter_size }
 
+pub fn Kitchen.all_spots(self) -> List<Int> { List.filled_by(@spots.size, spot => spot) }
+
 pub fn Kitchen.at(self, spot: Int) -> Item? {
   if 0 <= spot < @spots.size { @spots[spot] } else { none }
 }

@@ -79,9 +79,9 @@ pub fn Party.dance(edit self, dance: Dance) {
   @acts.push(Act { dance, outcome: @trail.now })
 }
 
-pub fn Party.original(self) -> Kitchen { @trail.start }
-pub fn Party.scrambled(self) -> Kitchen { @trail.now }
-pub fn Party.way_back(self) -> List<Move> { @trail.way_back }
+pub fn Party.original(self) -> read Kitchen { @trail.start }
+pub fn Party.scrambled(self) -> read Kitchen { @trail.now }
+pub fn Party.way_back(self) -> read List<Move> { @trail.way_back }
 
 // The number of moves that the player is told is enough.
 pub fn Party.par(self) -> Int { @trail.way_back.size }

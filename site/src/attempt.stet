@@ -1,0 +1,90 @@
+// The player's try at putting a fridge back, and the stars that it earns.
+import ./groceries { Item }
+import ./kitchen { Kitchen, Move, has_same_items, played }
+import ./party { Party }
+
+pub type Attempt { start: Kitchen, pub readonly kitchen: Kitchen, pub readonly moves: Int }
+  claim has_same_items(@kitchen, @start)
+
+pub fn Attempt.new(start: Kitchen) -> Attempt {
+  claim result.kitchen == start and result.moves == 0
+
+  Attempt { start, kitchen: start, moves: 0 }
+}
+
+// A move that's allowed counts as one, and any other changes nothing.
+pub fn Attempt.make(edit self, move: Move) {
+  claim match old @kitchen.after(move) {
+    some(next) => @kitchen == next and @moves == old @moves + 1
+    none => identical(self, old self)
+  }
+
+  @kitchen = @kitchen.after(move) else return
+  @moves += 1
+}
+
+fn looks_right(held: Item?, wanted: Item?) -> Bool {
+  if held is some(item) and wanted is some(other) { return item.looks_like(other) }
+  held is none and wanted is none
+}
+
+// How many spots don't look as they did.
+pub fn count_mistakes(kitchen: Kitchen, original: Kitchen) -> Int {
+  claim result >= 0 and (result == 0) == is_restored(kitchen, original)
+
+  original.all_spots().count(spot => not looks_right(kitchen.at(spot), original.at(spot)))
+}
+
+// Every spot has the kind of thing that it had, facing the way that it did.
+spec fn is_restored(kitchen: Kitchen, original: Kitchen) -> Bool {
+  every spot in 0..original.spots.size {
+    kitchen.at(spot)?.kind == original.at(spot)?.kind
+      and kitchen.at(spot)?.is_turned == original.at(spot)?.is_turned
+  }
+}
+
+pub type Stars = Int where 0 <= it <= 3
+
+// A fridge that's not quite right earns a star if at least half of the mess is gone.
+pub fn stars_for(party: Party, kitchen: Kitchen, moves: Int) -> Stars {
+  claim (result >= 2) == is_restored(kitchen, party.original())
+  claim (result == 3) == (is_restored(kitchen, party.original()) and moves <= party.par())
+
+  mistakes = count_mistakes(kitchen, party.original())
+  if mistakes == 0 {
+    return if moves <= party.par() { 3 } else { 2 }
+  }
+
+  if mistakes <= count_mistakes(party.scrambled(), party.original()) / 2 { 1 } else { 0 }
+}
+
+pub proof fn three_stars_can_always_be_won(party: Party) {
+  claim played(party.scrambled(), party.way_back()) is some(kitchen)
+    and stars_for(party, kitchen, party.way_back().size) == 3
+}
+
+pub proof fn doing_nothing_earns_nothing(party: Party) {
+  require not is_restored(party.scrambled(), party.original())
+  claim stars_for(party, party.scrambled(), 0) == 0
+}
+
+// The two kitchens are the same, but that the identical items at `a` and `b` have traded places.
+pub proof fn twins_trade_freely(
+  party: Party,
+  kitchen: Kitchen,
+  traded: Kitchen,
+  a: Int,
+  b: Int,
+  moves: Int,
+) {
+  require kitchen.at(a) is some(one)
+    and kitchen.at(b) is some(other)
+    and one.kind == other.kind
+    and one.is_turned == other.is_turned
+  require traded.at(a) == kitchen.at(b) and traded.at(b) == kitchen.at(a)
+  require every spot: Int {
+    spot == a or spot == b or traded.at(spot) == kitchen.at(spot)
+  }
+
+  claim stars_for(party, traded, moves) == stars_for(party, kitchen, moves)
+}

@@ -1,0 +1,28 @@
+import ./examples { attempt_with, example_party }
+
+fn stars(attempt: Attempt) -> Int { stars_for(example_party(), attempt.kitchen, attempt.moves) }
+
+test "an exact fridge earns three stars within the stated moves, and two beyond them" {
+  expect stars(attempt_with([(3, 4), (7, 9)], turns: [0])) == 3
+  expect stars(attempt_with([(3, 4), (7, 9)], turns: [0, 0, 0])) == 2
+}
+
+test "twins that have traded places aren't mistakes" {
+  attempt = attempt_with([(3, 4), (7, 9), (1, 2)], turns: [0])
+  expect attempt.kitchen != example_party().original()
+  expect count_mistakes(attempt.kitchen, example_party().original()) == 0
+}
+
+test "one star takes clearing half of the mess" {
+  expect stars(attempt_with([(3, 4)], turns: [0])) == 1  // Two of five mistakes are left.
+  expect stars(attempt_with([(3, 4)])) == 0              // Three are.
+  expect stars(attempt_with([(3, 4), (7, 9)])) == 1      // Only the milk is wrong.
+  expect stars(attempt_with([(3, 4), (7, 9), (5, 8), (10, 11)], turns: [0])) == 0
+}
+
+test "a move that's refused isn't counted" {
+  var attempt = attempt_with([])
+  attempt.make(:carry(0, 1))
+  attempt.make(:turn(3))
+  expect attempt == attempt_with([])
+}
