@@ -16,6 +16,8 @@ pub type Place = shelf(row: Int, column: Int) | rack(row: Int, column: Int) | co
 
 pub fn Fridge.size(self) -> Int { @shelves * @per_shelf + @racks * @per_rack }
 
+pub fn Fridge.all_spots(self) -> List<Int> { List.filled_by(@size(), spot => spot) }
+
 pub fn Fridge.place_of(self, spot: Int) -> Place {
   in_door = spot - @shelves * @per_shelf
   if in_door < 0 { return :shelf(spot / @per_shelf, spot % @per_shelf) }

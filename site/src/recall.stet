@@ -1,0 +1,93 @@
+// What a finished fridge says about the player's memory.
+//
+// A dance that breaks the groups can be undone by anyone who knows that the sauces belong together.
+// One that keeps them can only be undone by remembering places. So the two are counted apart.
+import json { Json }
+import ./fridges { Fridge }
+import ./kitchen { Kitchen }
+import ./party { Dance, Effect, Party }
+
+pub data Tally { caught: Size = 0, total: Size = 0 } where caught <= total
+Tally is Json
+
+fn Tally.plus(self, other: Tally) -> Tally {
+  Tally { caught: @caught + other.caught, total: @total + other.total }
+}
+
+fn Tally.is_mostly_caught(self) -> Bool { @caught > @total / 2 }
+
+pub data Recall { places: Tally = Tally {}, groups: Tally = Tally {}, facings: Tally = Tally {} }
+Recall is Json
+
+pub fn Recall.plus(self, other: Recall) -> Recall {
+  Recall {
+    places: @places.plus(other.places),
+    groups: @groups.plus(other.groups),
+    facings: @facings.plus(other.facings),
+  }
+}
+
+pub type Reading = places_and_groups | groups_only | places_only | neither
+
+pub fn Recall.reading(self) -> Reading {
+  match (@places.is_mostly_caught(), @groups.is_mostly_caught()) {
+    (true, true) => :places_and_groups
+    (false, true) => :groups_only
+    (true, false) => :places_only
+    (false, false) => :neither
+  }
+}
+
+// How well one item was placed. One that's `nearby` is in the wrong spot, but with its own group.
+pub type Mark = exact | backward | nearby | astray
+
+// A dance is `regrouped` if it broke the groups, and they're whole again but in the wrong order.
+pub type Outcome = undone | regrouped | missed
+
+pub data Review { fridge: Fridge, party: Party, answer: Kitchen }
+
+// The mark for whatever the player left at this spot of the fridge.
+pub fn Review.mark(self, spot: Int) -> Mark {
+  item = @answer.at(spot) else return :astray
+  wanted = @party.original().at(spot) else return :astray
+  if item.looks_like(wanted) { return :exact }
+  if item.kind == wanted.kind { return :backward }
+
+  // A whole group on another shelf is still together.
+  zone = @fridge.spots_in(@fridge.zone_of(spot))
+  has_moved_as_one = zone.all(other => @answer.at(other)?.kind.group == item.kind.group)
+  if item.kind.group == wanted.kind.group or has_moved_as_one { :nearby } else { :astray }
+}
+
+pub fn Review.count(self, mark: Mark) -> Int {
+  @fridge.all_spots().count(spot => @mark(spot) == mark)
+}
+
+pub fn Review.outcome(self, dance: Dance) -> Outcome {
+  dancers = dance.spots.filter_map(spot => @party.original().at(spot))
+  if dance.step == :pirouette {
+    faces_right = dancers.all(dancer => @answer.spots.has(dancer))
+    return if faces_right { :undone } else { :missed }
+  }
+
+  if dance.spots.all(spot => @mark(spot) is :exact | :backward) { return :undone }
+
+  strays = @fridge.all_spots().filter(spot => @mark(spot) == :astray)
+  is_together = strays.all(spot => dancers.all(dancer => @answer.at(spot)?.kind != dancer.kind))
+  if dance.step.effect == :breaks_groups and is_together { :regrouped } else { :missed }
+}
+
+fn Review.tally(self, effect: Effect) -> Tally {
+  acts = @party.acts.filter(act => act.dance.step.effect == effect)
+  Tally { caught: acts.count(act => @outcome(act.dance) != :missed), total: acts.size }
+}
+
+pub fn Review.recall(self) -> Recall {
+  Recall { places: @tally(:keeps_groups), groups: @tally(:breaks_groups), facings: @tally(:turns) }
+}
+
+// How many spots were right when the door opened, and are wrong now.
+pub fn Review.false_alarms(self) -> Int {
+  untouched = Review { ..self, answer: @party.scrambled() }
+  @fridge.all_spots().count(spot => untouched.mark(spot) == :exact and @mark(spot) != :exact)
+}

@@ -1,0 +1,54 @@
+import ./examples { attempt_with, example_party }
+import ./nights { Ticket }
+
+fn review_of(swaps: [(Int, Int)], turns: [Int] = []) -> Review {
+  Review {
+    fridge: :compact,
+    party: example_party(),
+    answer: attempt_with(swaps, turns: turns).kitchen,
+  }
+}
+
+fn outcomes(review: Review) -> List<Outcome> {
+  review.party.acts.map(act => review.outcome(act.dance))
+}
+
+test "each item is marked by how near it is to its place" {
+  review = review_of([])
+  expect [0, 1, 3, 7].map(spot => review.mark(spot)) == [:backward, :exact, :nearby, :astray]
+  expect Mark.all.map(mark => review.count(mark)) == [7, 1, 2, 2]
+}
+
+test "the reading depends on which dances were undone" {
+  expect review_of([(3, 4), (7, 9)]).recall().reading() == :places_and_groups
+  expect review_of([(7, 9)], turns: [0]).recall().reading() == :groups_only
+  expect review_of([(3, 4)]).recall().reading() == :places_only
+  expect review_of([], turns: [0]).recall().reading() == :neither
+}
+
+test "catching just half of the dances isn't enough" {
+  half = Recall { places: Tally { caught: 1, total: 2 }, groups: Tally { caught: 2, total: 3 } }
+  expect half.reading() == :groups_only
+}
+
+test "ketchup that's back among the sauces, in the wrong spot, counts for groups" {
+  review = review_of([(7, 9), (9, 10)])
+  expect outcomes(review) == [:missed, :missed, :regrouped]
+  expect review.recall().groups == Tally { caught: 1, total: 1 }
+  expect review.false_alarms() == 1
+}
+
+test "a whole group on the wrong shelf is still together" {
+  review = review_of([(7, 9), (3, 6), (4, 7), (5, 8)])
+  expect review.count(:nearby) == 6 and review.count(:astray) == 0
+}
+
+test "milk that faces the right way counts, even in the wrong spot" {
+  expect outcomes(review_of([(0, 5)], turns: [0]))[0] == :undone
+}
+
+test "the original undoes every dance, and the scramble undoes none" (ticket: Ticket) {
+  (fridge, party) = (ticket.night.fridge, ticket.party())
+  expect outcomes(Review { fridge, party, answer: party.original() }).all(it => it == :undone)
+  expect outcomes(Review { fridge, party, answer: party.scrambled() }).all(it => it == :missed)
+}
