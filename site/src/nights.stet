@@ -49,6 +49,7 @@ fn throw_party(night: Night, edit rng: Rng) -> Party? {
   var party = Party(night.fridge.stock(edit rng))
   for step in program(night) {
     spots = try choose_spots(step, night.fridge, party, edit rng)
+
     // allow(slow-guard): A dance has eight spots at most.
     party.dance(Dance { step, spots })
   }
