@@ -1,18 +1,16 @@
-import ./art/grocery { Grocery }
-import ./groceries { Kind }
+// After the Fridge Party: remember a fridge, and put it back once the groceries have danced.
+import site
+import ./panel { Panel }
+import ./scene { Scene }
+
+const config = site.Config { base: "./" }
 
 view Page() {
-  <main>
-    for kind in Kind.all {
-      <svg
-        viewBox="-48 -104 96 108"
-        width="125"
-        role="img"
-        aria-label={kind.label}
-        style.background-color="#eef6f4"
-      >
-        <Grocery kind={kind}/>
-      </svg>
-    }
-  </main>
+  <div class="kitchen dark">
+    <header><h1>"After the " <em>"Fridge Party"</em></h1></header>
+    <main>
+      <Scene/>
+      <Panel/>
+    </main>
+  </div>
 }

@@ -1,5 +1,22 @@
-import test_tabs { css, open_tab }
+import test_tabs { css, open_tab, wait }
+import ./playing { drawn, monday, original, scrambled }
 
-test "every grocery has a picture" with test_tabs {
-  expect open_tab("/").count(css(".grocery")) == 30
+with test_tabs
+
+test "the fridge waits to be studied, and changes only while the door is shut" {
+  tab = open_tab(monday)
+  wait(1m)
+  expect drawn(tab) == original
+  tab.click("Close the door")
+  expect drawn(tab) == original
+  wait(2s)
+  expect tab.is_visible("You hear nothing suspicious") and tab.count(css(".grocery")) == 0
+  wait(3s)
+  expect drawn(tab) == scrambled
+  expect tab.is_visible("Put it all back")
+}
+
+test "a damaged link gets an ordinary Monday" {
+  tab = open_tab("/?party=caturday-9")
+  expect tab.is_visible("Monday · A quiet get-together") and tab.count(css(".grocery")) == 12
 }

@@ -1,0 +1,30 @@
+// What the page tests share.
+import test_tabs { BrowserTab, css, open_tab, wait }
+
+// Most of the tests play this party. A star marks something that's turned around.
+pub const monday = "/?party=monday-1"
+pub const original = "milk butter cheese jam beets pickles melon melon carrot* ketchup soy mustard - - -"
+pub const scrambled = "butter milk mustard jam beets pickles melon melon carrot ketchup soy cheese - - -"
+
+// What's drawn at each spot, with a dash for one that's empty.
+pub fn drawn(tab: BrowserTab, spots: Int = 15) -> Text {
+  List.filled_by(spots, spot => drawn_at(tab, spot)).join(" ")
+}
+
+fn drawn_at(tab: BrowserTab, spot: Int) -> Text {
+  piece = ".piece[data-spot='{spot}']"
+  if tab.count(css(piece)) == 0 { return "-" }
+  kind = tab.attribute(css("{piece} .grocery"), "data-kind") else panic("a grocery has no kind")
+  if tab.count(css("{piece} .turned")) > 0 { "{kind}*" } else { kind }
+}
+
+pub fn sit_out_the_party(tab: BrowserTab) {
+  tab.click("Close the door")
+  wait(5s)
+}
+
+pub fn open_scrambled(address: Str = monday) -> BrowserTab {
+  tab = open_tab(address)
+  sit_out_the_party(tab)
+  tab
+}

@@ -1,0 +1,43 @@
+// The picture: the fridge, the counter and everything that stands in or on them.
+import ./appliance { Cabinet, Counter, DoorFront, DoorLining }
+import ./art/grocery { Grocery }
+import ./game
+import ./groceries { Item }
+import ./layout
+
+data Standing { spot: Int, item: Item }
+
+live standing = game.kitchen.all_spots()
+  .filter_map(spot => game.kitchen.at(spot).map(item => Standing { spot, item }))
+
+pub view Scene() {
+  frame = layout.scene(game.fridge)
+
+  <div class="stage" style.--ratio={F64(frame.width) / F64(frame.height)}>
+    <svg
+      class={game.phase.name}
+      viewBox="0 0 {frame.width} {frame.height}"
+      style.--hinge="{layout.door(game.fridge).x}px"
+      aria-hidden="true"
+      key={game.ticket.code()}
+    >
+      <Cabinet fridge={game.fridge}/>
+      if game.phase != :shut { <DoorLining fridge={game.fridge}/> }
+      <Counter fridge={game.fridge}/>
+      if game.phase != :shut {
+        for each in @standing key each.item.id { <Piece spot={each.spot} item={each.item}/> }
+      }
+      if game.phase is :closing | :shut | :opening { <DoorFront fridge={game.fridge}/> }
+    </svg>
+  </div>
+}
+
+view Piece(spot: Int, item: Item) {
+  area = layout.area_of(game.fridge, spot)
+
+  <g class.swings={game.fridge.place_of(spot) is :rack(_, _)}>
+    <g class="piece" data-spot={spot} style.translate="{area.middle()}px {area.bottom() - 3}px">
+      <g class="facing" class.turned={item.is_turned}><Grocery kind={item.kind}/></g>
+    </g>
+  </g>
+}
