@@ -1,12 +1,16 @@
 // After the Fridge Party: remember a fridge, and put it back once the groceries have danced.
 import site
+import widgets/shortcuts
+import ./hand
 import ./panel { Panel }
 import ./scene { Scene }
 
 const config = site.Config { base: "./" }
 
 view Page() {
-  <div class="kitchen dark">
+  var listener = shortcuts.Listener()
+
+  <div class="kitchen dark" on.keydown={if @listener.press(event, hand.shortcut_list) is some(id) { hand.run(id) }}>
     <header><h1>"After the " <em>"Fridge Party"</em></h1></header>
     <main>
       <Scene/>

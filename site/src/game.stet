@@ -1,6 +1,8 @@
 // The round that's being played.
 import router
+import extra/undo
 import ./attempt { Attempt }
+import ./kitchen { Kitchen, Move }
 import ./nights { Night, Ticket }
 
 pub type Phase = studying | closing | shut | opening | restoring
@@ -11,16 +13,15 @@ const party_time = 2600ms
 
 pub var ticket = linked_ticket() else random_ticket(:monday)
 pub var phase = Phase.studying
+pub var attempt = Attempt(Kitchen([]))
+var history = undo.History<Attempt>.new()
 
 pub live fridge = @ticket.night.fridge
 pub live party = @ticket.party()
+pub live can_undo = @phase == :restoring and @history.can_undo()
 
 // Where everything stands just now.
-pub live kitchen = if @phase is :studying | :closing {
-  @party.original()
-} else {
-  @party.scrambled()
-}
+pub live kitchen = if @phase is :studying | :closing { @party.original() } else { @attempt.kitchen }
 
 fn linked_ticket() -> Ticket? { Ticket.parse(try router.query("party")) }
 
@@ -32,8 +33,22 @@ pub action close_door() {
   @phase = :closing
   await sleep(swing_time)
   @phase = :shut
+  @attempt = Attempt(@party.scrambled())
+  @history.clear()
   await sleep(party_time)
   @phase = :opening
   await sleep(swing_time)
   @phase = :restoring
+}
+
+// Returns false if the move isn't allowed just now.
+pub fn make(move: Move) -> Bool {
+  if @phase != :restoring or not @attempt.kitchen.allows(move) { return false }
+  @history.record(@attempt)
+  @attempt.make(move)
+  true
+}
+
+pub fn take_back() {
+  if @can_undo { @history.undo(edit @attempt) }
 }

@@ -6,6 +6,7 @@
   border-radius: 6px;
   background: var(--paper);
   color: var(--ink);
+  outline: none;
   box-shadow: 0 14px 40px rgb(0 0 0 / 0.4);
 }
 
@@ -20,7 +21,7 @@
 }
 
 .note :global(:is(h2, h3, p)) { margin: 0; }
-.note :global(h2) { font: 700 1.9rem/1.1 var(--font-heading); outline: none; }
+.note :global(h2) { font: 700 1.9rem/1.1 var(--font-heading); }
 .note :global(button.primary) { min-height: 2.9rem; font-size: 1.05rem; }
 
 .night {
@@ -30,6 +31,19 @@
   letter-spacing: 0.06em;
   text-transform: uppercase;
 }
+
+.note :global(.buttons) { display: flex; gap: 0.5rem; }
+.note :global(.buttons button) { min-height: 2.9rem; }
+.note :global(.buttons .primary) { flex: 1; }
+
+.moves { display: grid; gap: 0.4rem; }
+.pips { display: flex; align-items: center; gap: 3px; height: 1.2rem; }
+.pips i { flex: 1; height: 0.7rem; border-radius: 1rem; background: #e8dcc3; transition: background 0.2s; }
+.pips .spent { background: #2f9e88; }
+.pips span { padding-left: 0.3rem; color: #b3261e; font-weight: 700; }
+
+/* It keeps its height, so that the buttons below don't move as its words change. */
+.remark { min-height: 3lh; color: #665a68; }
 
 @media (max-width: 52rem) {
   .note { padding: 1.1rem; gap: 0.6rem; }

@@ -1,20 +1,27 @@
 // The note beside the fridge, which says what to do next.
 import icons { Icon }
 import ./game
+import ./hand
+
+live heading = match game.phase {
+  :studying => "Take a good look"
+  :closing | :shut | :opening => "You hear nothing suspicious"
+  :restoring => "Put it all back"
+}
 
 pub view Panel() {
-  <section class="note light" aria-label="Tonight">
+  <section class="note light" aria-label="Tonight" tabindex="-1">
     <p class="night">"{game.ticket.night.label} · {game.ticket.night.title}"</p>
+    <h2 aria-live="polite">{@heading}</h2>
     match game.phase {
       :studying => <Studying/>
       :closing | :shut | :opening => <Waiting/>
-      :restoring => <h2>"Put it all back"</h2>
+      :restoring => <Restoring/>
     }
   </section>
 }
 
 view Studying() {
-  <h2>"Take a good look"</h2>
   <p>
     "The groceries dance whenever the door shuts. Remember where all {game.fridge.size()} stand, and which way they face. There's no clock."
   </p>
@@ -24,6 +31,25 @@ view Studying() {
 }
 
 view Waiting() {
-  <h2>"You hear nothing suspicious"</h2>
   <p>"It's an ordinary fridge, making an ordinary hum. At 120 beats a minute."</p>
+}
+
+view Restoring() {
+  <MoveCount moves={game.attempt.moves} par={game.party.par()}/>
+  <p class="remark" role="status">{hand.remark}</p>
+  <div class="buttons">
+    <button disabled={not game.can_undo} on.click={hand.undo()}>
+      <Icon name={icons.undo_2}/>"Undo"
+    </button>
+  </div>
+}
+
+view MoveCount(moves: Int, par: Int) {
+  <div class="moves">
+    <p><b>{moves.with_noun("move", "moves")}</b> " made. It can be done in " <b>"{par}"</b> "."</p>
+    <div class="pips" aria-hidden="true">
+      for pip in 0..par { <i class.spent={pip < moves}></i> }
+      if moves > par { <span>"+{moves - par}"</span> }
+    </div>
+  </div>
 }

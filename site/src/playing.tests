@@ -28,3 +28,24 @@ pub fn open_scrambled(address: Str = monday) -> BrowserTab {
   sit_out_the_party(tab)
   tab
 }
+
+pub fn spot(number: Int) -> Text { css("#spot-{number}") }
+
+pub fn carry(tab: BrowserTab, from: Int, to: Int) {
+  tab.click(spot(from))
+  tab.click(spot(to))
+}
+
+// This takes three moves, and is for a fridge of twelve.
+pub fn swap(tab: BrowserTab, a: Int, b: Int) {
+  carry(tab, a, 12)
+  carry(tab, b, a)
+  carry(tab, 12, b)
+}
+
+pub fn turn_around(tab: BrowserTab, number: Int) {
+  tab.click(spot(number))
+  tab.click("Turn")
+}
+
+pub fn move_count(tab: BrowserTab) -> Text { tab.texts(css(".moves b"))[0] }

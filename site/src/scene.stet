@@ -3,12 +3,16 @@ import ./appliance { Cabinet, Counter, DoorFront, DoorLining }
 import ./art/grocery { Grocery }
 import ./game
 import ./groceries { Item }
+import ./hand
 import ./layout
+import ./spots { Spots }
 
 data Standing { spot: Int, item: Item }
 
+// Whatever was picked up last is drawn last, so that it travels in front of the rest.
 live standing = game.kitchen.all_spots()
   .filter_map(spot => game.kitchen.at(spot).map(item => Standing { spot, item }))
+  .sorted_by(each => (each.item.id == hand.latest_id, each.item.id))
 
 pub view Scene() {
   frame = layout.scene(game.fridge)
@@ -29,6 +33,7 @@ pub view Scene() {
       }
       if game.phase is :closing | :shut | :opening { <DoorFront fridge={game.fridge}/> }
     </svg>
+    if game.phase is not :closing | :shut | :opening { <Spots/> }
   </div>
 }
 
@@ -37,7 +42,9 @@ view Piece(spot: Int, item: Item) {
 
   <g class.swings={game.fridge.place_of(spot) is :rack(_, _)}>
     <g class="piece" data-spot={spot} style.translate="{area.middle()}px {area.bottom() - 3}px">
-      <g class="facing" class.turned={item.is_turned}><Grocery kind={item.kind}/></g>
+      <g class="pose" class.lifted={hand.held == spot}>
+        <g class="facing" class.turned={item.is_turned}><Grocery kind={item.kind}/></g>
+      </g>
     </g>
   </g>
 }

@@ -1,0 +1,85 @@
+// What the player has picked up, and what happens when she puts it down.
+import widgets/shortcuts { Command }
+import ./game
+import ./words
+
+const instructions = "Drag things to empty spots, or tap one and then a spot. Each carry or turn is a move. The counter has room for three."
+
+// The spot of the item that's picked up. It stays there until it's put somewhere else.
+pub var held: Int? = none
+pub var latest_id: Int? = none
+pub var remark: Text = instructions
+
+// The spot that the keyboard is on.
+pub var cursor = 0
+
+pub type Shortcut = turn | let_go | undo
+
+pub const shortcut_list: List<Command<Shortcut>> = [
+  Command { id: :turn, label: "Turn something around", keys: "t" },
+  Command { id: :let_go, label: "Let go", keys: "escape" },
+  Command { id: :undo, label: "Undo", keys: "mod+z" },
+]
+
+pub fn run(shortcut: Shortcut) {
+  if game.phase != :restoring { return }
+  match shortcut {
+    :turn => turn(@held else @cursor)
+    :let_go => let_go()
+    :undo => undo()
+  }
+}
+
+pub fn point_at(spot: Int) { @cursor = spot }
+
+pub fn press(spot: Int) {
+  from = @held else return pick_up(spot)
+  if from == spot { return let_go() }
+  if game.kitchen.is_free(spot) { return put_down(spot) }
+  pick_up(spot)
+  @remark = "That spot's taken, so now you have the {label_at(spot)}. To swap two things, rest one on the counter."
+}
+
+pub fn pick_up(spot: Int) {
+  item = game.kitchen.at(spot) else {
+    @remark = "That spot is empty. Pick something up first."
+    return
+  }
+
+  (@held, @latest_id) = (spot, item.id)
+  option = if item.kind.is_lopsided { ", or turn it around" } else { "" }
+  @remark = "You have the {item.kind.label}. Choose an empty spot{option}."
+}
+
+pub fn put_down(to: Int) {
+  from = @held.take() else return
+  @remark = if game.make(:carry(from, to)) {
+    "The {label_at(to)} is now on {words.place_name(game.fridge, to)}."
+  } else {
+    "That spot's taken. To swap two things, rest one on the counter."
+  }
+}
+
+pub fn let_go() {
+  @held = none
+  @remark = instructions
+}
+
+pub fn turn(spot: Int) {
+  item = game.kitchen.at(spot) else return
+  if game.make(:turn(spot)) {
+    @held = none
+    @remark = "The {item.kind.label} now faces {words.facing(item.turned())}."
+  } else {
+    @remark = "There's no need to turn the {item.kind.label}. It looks the same from both sides."
+  }
+}
+
+pub fn undo() {
+  if not game.can_undo { return }
+  game.take_back()
+  @held = none
+  @remark = "You took that move back."
+}
+
+fn label_at(spot: Int) -> Str { game.kitchen.at(spot)?.kind.label else "" }

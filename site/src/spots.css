@@ -1,0 +1,27 @@
+.spots, .frame, .spot { position: absolute; }
+.spots, .spot { inset: 0; }
+
+.spot { width: 100%; height: 100%; min-height: 0; border-radius: 14%; background: none; }
+button.spot { cursor: grab; }
+button.spot:focus-visible { outline: 3px solid #3157e0; outline-offset: 0; box-shadow: 0 0 0 5px #fff; }
+.spot[aria-pressed="true"] { box-shadow: inset 0 0 0 3px var(--pink); }
+
+button.free { cursor: default; }
+.holding .free { cursor: pointer; border: 3px dashed var(--pink); background: rgb(255 255 255 / 0.25); }
+
+@media (hover: hover) {
+  .holding .free:hover { background: rgb(255 94 156 / 0.25); }
+}
+
+.turn {
+  position: absolute;
+  z-index: 1;
+  top: 96%;
+  left: 50%;
+  translate: -50% 0;
+  border: 2px solid #fff;
+  border-radius: 2rem;
+  background: var(--ink);
+  color: #fff;
+  white-space: nowrap;
+}

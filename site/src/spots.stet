@@ -1,0 +1,70 @@
+// A layer over the picture with one element for each spot, which is what a pointer, a keyboard or a
+// screen reader deals with.
+import icons { Icon }
+import ./game
+import ./hand
+import ./layout
+import ./words
+
+pub view Spots() {
+  <div class="spots" role="group" aria-label="The fridge and the counter" class.holding={hand.held is not none}>
+    for spot in game.kitchen.all_spots() {
+      <Frame spot={spot}>
+        if game.phase == :restoring {
+          <SpotButton spot={spot}/>
+        } else if game.kitchen.at(spot) is some(item) {
+          <div class="spot" role="img" aria-label={describe(spot)} title={item.kind.label}></div>
+        }
+      </Frame>
+    }
+  </div>
+}
+
+fn describe(spot: Int) -> Text {
+  "{words.place_name(game.fridge, spot)}: {words.item_name(game.kitchen.at(spot))}"
+}
+
+fn percent(part: Int, whole: Int) -> F64 { 100.0 * F64(part) / F64(whole) }
+
+view Frame(spot: Int, children: view()) {
+  (area, scene) = (layout.area_of(game.fridge, spot), layout.scene(game.fridge))
+
+  <div
+    class="frame"
+    style.left="{percent(area.x, scene.width)}%"
+    style.top="{percent(area.y, scene.height)}%"
+    style.width="{percent(area.width, scene.width)}%"
+    style.height="{percent(area.height, scene.height)}%"
+  >
+    children()
+  </div>
+}
+
+view SpotButton(spot: Int) {
+  fn step(across: Int, down: Int) {
+    if layout.neighbor(game.fridge, spot, across, down) is some(next) { Window.focus("spot-{next}") }
+  }
+
+  fn turn() {
+    hand.turn(spot)
+    Window.focus("spot-{spot}")
+  }
+
+  <button
+    id="spot-{spot}"
+    class="spot plain"
+    class.free={game.kitchen.is_free(spot)}
+    aria-label={describe(spot)}
+    aria-pressed={hand.held == spot}
+    tabindex={if hand.cursor == spot { 0 } else { -1 }}
+    on.focus={hand.point_at(spot)}
+    on.click={hand.press(spot)}
+    on.keydown.left.prevent={step(-1, 0)}
+    on.keydown.right.prevent={step(1, 0)}
+    on.keydown.up.prevent={step(0, -1)}
+    on.keydown.down.prevent={step(0, 1)}
+  ></button>
+  if hand.held == spot and game.kitchen.allows(:turn(spot)) {
+    <button class="turn" on.click={turn()}><Icon name={icons.arrow_left_right}/>"Turn"</button>
+  }
+}
