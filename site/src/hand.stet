@@ -1,5 +1,6 @@
 // What the player has picked up, and what happens when she puts it down.
 import widgets/shortcuts { Command }
+import ./aiming { Point }
 import ./game
 import ./words
 
@@ -9,6 +10,15 @@ const instructions = "Drag things to empty spots, or tap one and then a spot. Ea
 pub var held: Int? = none
 pub var latest_id: Int? = none
 pub var remark: Text = instructions
+
+// Where the item is in the picture while it's being dragged, and where it would land.
+pub var pointer: Point? = none
+
+pub live target = if @held is some(from) and @pointer is some(point) {
+  aiming.target(game.fridge, game.kitchen, from, point)
+} else {
+  none
+}
 
 // The spot that the keyboard is on.
 pub var cursor = 0
@@ -51,8 +61,18 @@ pub fn pick_up(spot: Int) {
   @remark = "You have the {item.kind.label}. Choose an empty spot{option}."
 }
 
-pub fn put_down(to: Int) {
-  from = @held.take() else return
+pub fn drag_to(point: Point) {
+  if @held is not none { @pointer = point }
+}
+
+// A drag that ends where it began is followed by a click, so a shaky click still picks things up.
+pub fn drop() {
+  if @target is some(to) and to != @held { put_down(to) } else { let_go() }
+}
+
+fn put_down(to: Int) {
+  from = @held else return
+  let_go()
   @remark = if game.make(:carry(from, to)) {
     "The {label_at(to)} is now on {words.place_name(game.fridge, to)}."
   } else {
@@ -61,14 +81,14 @@ pub fn put_down(to: Int) {
 }
 
 pub fn let_go() {
-  @held = none
+  (@held, @pointer) = (none, none)
   @remark = instructions
 }
 
 pub fn turn(spot: Int) {
   item = game.kitchen.at(spot) else return
   if game.make(:turn(spot)) {
-    @held = none
+    let_go()
     @remark = "The {item.kind.label} now faces {words.facing(item.turned())}."
   } else {
     @remark = "There's no need to turn the {item.kind.label}. It looks the same from both sides."
@@ -78,7 +98,7 @@ pub fn turn(spot: Int) {
 pub fn undo() {
   if not game.can_undo { return }
   game.take_back()
-  @held = none
+  let_go()
   @remark = "You took that move back."
 }
 

@@ -52,21 +52,6 @@ fn cell_in(frame: Area, row: Int, column: Int) -> (Int, Int) {
   (frame.x + 34 + column * column_width, frame.y + 36 + row * row_height)
 }
 
-// The nearest spot in a direction, where `across` and `down` are each -1, 0 or 1. Going across
-// never leaves the row.
-pub fn neighbor(fridge: Fridge, spot: Int, across: Int, down: Int) -> Int? {
-  from = area_of(fridge, spot)
-  var ahead = List<(Int, Int)>()
-  for other in 0..fridge.size() + counter_size {
-    to = area_of(fridge, other)
-    forward = (to.x - from.x) * across + (to.y - from.y) * down
-    sideways = ((to.x - from.x) * down + (to.y - from.y) * across).abs()
-    if forward > 0 and (down != 0 or sideways == 0) { ahead.push((forward + sideways, other)) }
-  }
-
-  ahead.min().map(((_, nearest)) => nearest)
-}
-
 pub proof fn spots_never_overlap(fridge: Fridge, a: Int, b: Int) {
   require 0 <= a < b < fridge.size() + counter_size
 

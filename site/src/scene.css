@@ -9,6 +9,10 @@
 svg { display: block; width: 100%; overflow: visible; pointer-events: none; }
 
 .piece { transition: translate 0.4s cubic-bezier(0.3, 0, 0.2, 1); }
+
+/* What passes under a dragged item can still be seen. */
+.dragged { transition: none; opacity: 0.85; }
+
 .pose { transition: translate 0.15s, rotate 0.15s; }
 .lifted { translate: 0 -9px; rotate: -4deg; filter: drop-shadow(0 7px 4px rgb(20 20 60 / 0.35)); }
 .facing { transition: scale 0.35s ease-in-out; }

@@ -39,9 +39,14 @@ pub view Scene() {
 
 view Piece(spot: Int, item: Item) {
   area = layout.area_of(game.fridge, spot)
+  pointer = if hand.held == spot { hand.pointer } else { none }
+  (x, y) = match pointer {
+    some(point) => (point.x, point.y + area.height / 3)
+    none => (area.middle(), area.bottom() - 3)
+  }
 
   <g class.swings={game.fridge.place_of(spot) is :rack(_, _)}>
-    <g class="piece" data-spot={spot} style.translate="{area.middle()}px {area.bottom() - 3}px">
+    <g class="piece" data-spot={spot} class.dragged={pointer is not none} style.translate="{x}px {y}px">
       <g class="pose" class.lifted={hand.held == spot}>
         <g class="facing" class.turned={item.is_turned}><Grocery kind={item.kind}/></g>
       </g>

@@ -2,12 +2,17 @@
 .spots, .spot { inset: 0; }
 
 .spot { width: 100%; height: 100%; min-height: 0; border-radius: 14%; background: none; }
-button.spot { cursor: grab; }
+button.spot { cursor: grab; touch-action: none; }
 button.spot:focus-visible { outline: 3px solid #3157e0; outline-offset: 0; box-shadow: 0 0 0 5px #fff; }
 .spot[aria-pressed="true"] { box-shadow: inset 0 0 0 3px var(--pink); }
 
-button.free { cursor: default; }
+button.free { cursor: default; touch-action: auto; }
 .holding .free { cursor: pointer; border: 3px dashed var(--pink); background: rgb(255 255 255 / 0.25); }
+
+.holding .free.aimed { border-style: solid; background: rgb(255 94 156 / 0.25); }
+
+/* A coaster reaches below its spot, and all of it can be pressed. */
+.on-counter::after { content: ""; position: absolute; inset: 0 -10% -22%; }
 
 @media (hover: hover) {
   .holding .free:hover { background: rgb(255 94 156 / 0.25); }

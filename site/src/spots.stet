@@ -1,13 +1,42 @@
 // A layer over the picture with one element for each spot, which is what a pointer, a keyboard or a
 // screen reader deals with.
 import icons { Icon }
+import page
+import extra/sortable/dragging
+import ./aiming { Point }
 import ./game
 import ./hand
 import ./layout
 import ./words
 
+live drag = dragging.drag<Int>(
+  on.lift: lift(value),
+  on.follow: follow(),
+  on.drop: hand.drop(),
+  on.cancel: hand.let_go(),
+)
+
+fn lift(spot: Int) {
+  hand.pick_up(spot)
+  follow()
+}
+
+fn follow() {
+  box = page.rect(".spots") else return
+  scale = F64(layout.scene(game.fridge).width) / box.width
+  hand.drag_to(Point {
+    x: ((@drag.pointer.x - box.x) * scale).to_int_clamped(-9999, 9999),
+    y: ((@drag.pointer.y - box.y) * scale).to_int_clamped(-9999, 9999),
+  })
+}
+
 pub view Spots() {
-  <div class="spots" role="group" aria-label="The fridge and the counter" class.holding={hand.held is not none}>
+  <div
+    class="spots"
+    role="group"
+    aria-label="The fridge and the counter"
+    class.holding={hand.held is not none}
+  >
     for spot in game.kitchen.all_spots() {
       <Frame spot={spot}>
         if game.phase == :restoring {
@@ -42,7 +71,9 @@ view Frame(spot: Int, children: view()) {
 
 view SpotButton(spot: Int) {
   fn step(across: Int, down: Int) {
-    if layout.neighbor(game.fridge, spot, across, down) is some(next) { Window.focus("spot-{next}") }
+    if aiming.neighbor(game.fridge, spot, across, down) is some(next) {
+      Window.focus("spot-{next}")
+    }
   }
 
   fn turn() {
@@ -54,17 +85,22 @@ view SpotButton(spot: Int) {
     id="spot-{spot}"
     class="spot plain"
     class.free={game.kitchen.is_free(spot)}
+    class.aimed={hand.target == spot}
+    class.on-counter={spot >= game.fridge.size()}
     aria-label={describe(spot)}
     aria-pressed={hand.held == spot}
     tabindex={if hand.cursor == spot { 0 } else { -1 }}
     on.focus={hand.point_at(spot)}
     on.click={hand.press(spot)}
+    on.pointerdown={
+      if not game.kitchen.is_free(spot) { @drag.begin(spot, event.handle, on_handle: true) }
+    }
     on.keydown.left.prevent={step(-1, 0)}
     on.keydown.right.prevent={step(1, 0)}
     on.keydown.up.prevent={step(0, -1)}
     on.keydown.down.prevent={step(0, 1)}
   ></button>
-  if hand.held == spot and game.kitchen.allows(:turn(spot)) {
+  if hand.held == spot and hand.pointer is none and game.kitchen.allows(:turn(spot)) {
     <button class="turn" on.click={turn()}><Icon name={icons.arrow_left_right}/>"Turn"</button>
   }
 }

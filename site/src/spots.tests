@@ -1,0 +1,78 @@
+import test_tabs { BrowserTab, css, open_blank_tab }
+import ./playing {
+  carry, drawn, monday, move_count, open_scrambled, scrambled, sit_out_the_party, spot,
+}
+
+with test_tabs
+
+const butter_on_counter =
+  "- milk mustard jam beets pickles melon melon carrot ketchup soy cheese butter - -"
+
+fn start_dragging(tab: BrowserTab, from: Int, to: Int) {
+  tab.hover(spot(from))
+  tab.pointer_down()
+  tab.point_at(spot(to), 40.0, 50.0)
+}
+
+test "dragging to an empty spot is one move, and leaves nothing picked up" {
+  tab = open_scrambled()
+  start_dragging(tab, 0, 12)
+  expect tab.attribute(css(".aimed"), "id") == "spot-12" and tab.count(css(".dragged")) == 1
+  tab.pointer_up()
+  expect drawn(tab) == butter_on_counter and move_count(tab) == "1 move"
+  expect tab.is_visible("The butter is now on counter spot 1.") and tab.count(css(".lifted")) == 0
+}
+
+test "a drop on a taken spot, or on the wall, is no move" {
+  tab = open_scrambled()
+  tab.drag(spot(0), spot(4))
+  expect tab.is_visible("That spot's taken. To swap two things, rest one on the counter.")
+  tab.drag(spot(0), css("h1"))
+  expect drawn(tab) == scrambled and move_count(tab) == "0 moves" and tab.count(css(".lifted")) == 0
+}
+
+test "a drop on a taken part of the counter finds the nearest free part" {
+  tab = open_scrambled()
+  carry(tab, 0, 12)
+  tab.drag(spot(1), spot(12))
+  expect drawn(tab).ends_with("butter milk -")
+}
+
+test "a shaky click still picks something up" {
+  tab = open_scrambled()
+  start_dragging(tab, 0, 0)
+  tab.pointer_up()
+  tab.click(spot(12))
+  expect drawn(tab) == butter_on_counter
+}
+
+test "Escape or undo in the middle of a drag calls it off" {
+  tab = open_scrambled()
+  carry(tab, 0, 12)
+  start_dragging(tab, 1, 0)
+  key = each("escape", "ctrl+z")
+  tab.press(key)
+  tab.point_at(spot(13), 40.0, 50.0)
+  tab.pointer_up()
+  expect drawn(tab) == if key == "escape" { butter_on_counter } else { scrambled }
+  expect tab.count(css(".dragged")) == 0 and tab.count(css(".lifted")) == 0
+}
+
+test "a finger can drag or tap, and an interrupted touch moves nothing" {
+  tab = open_blank_tab()
+  tab.add_touch_screen()
+  tab.resize(390, 800)
+  tab.visit(monday)
+  sit_out_the_party(tab)
+  tab.finger_down(spot(0), 30.0, 30.0)
+  tab.finger_move(spot(12), 30.0, 30.0)
+  tab.cancel_touch()
+  expect drawn(tab) == scrambled and tab.count(css(".lifted")) == 0
+  tab.finger_down(spot(0), 30.0, 30.0)
+  tab.finger_move(spot(12), 30.0, 30.0)
+  tab.finger_up()
+  expect drawn(tab) == butter_on_counter
+  tab.tap(spot(12))
+  tab.tap(spot(0))
+  expect drawn(tab) == scrambled and move_count(tab) == "2 moves"
+}
