@@ -14,6 +14,11 @@
   --pink: #ff5e9c;
 }
 
+/* Each kind of mistake has its own line as well as its own color. */
+[data-mark="backward"] { --mark-color: #2f6fe0; --mark-line: dotted; }
+[data-mark="nearby"] { --mark-color: #d98500; --mark-line: dashed; }
+[data-mark="astray"] { --mark-color: #d92b2b; --mark-line: solid; }
+
 body { background: var(--night); }
 
 @media (prefers-reduced-motion: reduce) {

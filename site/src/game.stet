@@ -1,11 +1,12 @@
 // The round that's being played.
 import router
 import extra/undo
-import ./attempt { Attempt }
+import ./attempt { Attempt, stars_for }
 import ./kitchen { Kitchen, Move }
 import ./nights { Night, Ticket }
+import ./recall { Review }
 
-pub type Phase = studying | closing | shut | opening | restoring
+pub type Phase = studying | closing | shut | opening | restoring | reviewing
 
 // The door's animations in appliance.css take this long.
 const swing_time = 800ms
@@ -18,6 +19,8 @@ var history = undo.History<Attempt>.new()
 
 pub live fridge = @ticket.night.fridge
 pub live party = @ticket.party()
+pub live review = Review { fridge: @fridge, party: @party, answer: @attempt.kitchen }
+pub live stars = stars_for(@party, @attempt.kitchen, @attempt.moves)
 pub live can_undo = @phase == :restoring and @history.can_undo()
 
 // Where everything stands just now.
@@ -51,4 +54,11 @@ pub fn make(move: Move) -> Bool {
 
 pub fn take_back() {
   if @can_undo { @history.undo(edit @attempt) }
+}
+
+// Returns false if something is still on the counter.
+pub fn finish() -> Bool {
+  if @phase != :restoring or not @attempt.kitchen.is_tidy() { return false }
+  @phase = :reviewing
+  true
 }

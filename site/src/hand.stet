@@ -102,4 +102,9 @@ pub fn undo() {
   @remark = "You took that move back."
 }
 
+pub fn finish() {
+  let_go()
+  if not game.finish() { @remark = "Everything on the counter has to go back in first." }
+}
+
 fn label_at(spot: Int) -> Str { game.kitchen.at(spot)?.kind.label else "" }

@@ -2,11 +2,20 @@
 import icons { Icon }
 import ./game
 import ./hand
+import ./results { Results }
 
 live heading = match game.phase {
   :studying => "Take a good look"
   :closing | :shut | :opening => "You hear nothing suspicious"
   :restoring => "Put it all back"
+  :reviewing => headline(game.stars)
+}
+
+table headline(stars: Int) -> Str {
+  3 => "Not a crumb out of place"
+  2 => "Right, the long way round"
+  1 => "Getting warmer"
+  else => "They got away with it"
 }
 
 pub view Panel() {
@@ -17,6 +26,7 @@ pub view Panel() {
       :studying => <Studying/>
       :closing | :shut | :opening => <Waiting/>
       :restoring => <Restoring/>
+      :reviewing => <Results/>
     }
   </section>
 }
@@ -41,6 +51,7 @@ view Restoring() {
     <button disabled={not game.can_undo} on.click={hand.undo()}>
       <Icon name={icons.undo_2}/>"Undo"
     </button>
+    <button class="primary" on.click={hand.finish()}><Icon name={icons.check}/>"That's how it was"</button>
   </div>
 }
 

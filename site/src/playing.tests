@@ -49,3 +49,11 @@ pub fn turn_around(tab: BrowserTab, number: Int) {
 }
 
 pub fn move_count(tab: BrowserTab) -> Text { tab.texts(css(".moves b"))[0] }
+
+pub fn finish(tab: BrowserTab) { tab.click("That's how it was") }
+
+pub fn restore_monday(tab: BrowserTab) {
+  swap(tab, 0, 1)
+  swap(tab, 2, 11)
+  turn_around(tab, 8)
+}

@@ -5,13 +5,14 @@ import ./game
 import ./groceries { Item }
 import ./hand
 import ./layout
+import ./replay
 import ./spots { Spots }
 
 data Standing { spot: Int, item: Item }
 
 // Whatever was picked up last is drawn last, so that it travels in front of the rest.
-live standing = game.kitchen.all_spots()
-  .filter_map(spot => game.kitchen.at(spot).map(item => Standing { spot, item }))
+live standing = replay.shown.all_spots()
+  .filter_map(spot => replay.shown.at(spot).map(item => Standing { spot, item }))
   .sorted_by(each => (each.item.id == hand.latest_id, each.item.id))
 
 pub view Scene() {

@@ -30,3 +30,21 @@ button.free { cursor: default; touch-action: auto; }
   color: #fff;
   white-space: nowrap;
 }
+
+.mistake { border: 3px var(--mark-line) var(--mark-color); animation: appear 0.4s 0.3s backwards; }
+
+.mistake svg {
+  position: absolute;
+  top: -12%;
+  right: -7%;
+  width: 46%;
+  border: 2px solid var(--mark-color);
+  border-radius: 50%;
+  background: #fff;
+}
+
+.mirrored { scale: -1 1; }
+
+@keyframes appear {
+  from { opacity: 0; }
+}

@@ -4,9 +4,11 @@ import icons { Icon }
 import page
 import extra/sortable/dragging
 import ./aiming { Point }
+import ./art/grocery { Grocery }
 import ./game
 import ./hand
 import ./layout
+import ./replay
 import ./words
 
 live drag = dragging.drag<Int>(
@@ -41,8 +43,8 @@ pub view Spots() {
       <Frame spot={spot}>
         if game.phase == :restoring {
           <SpotButton spot={spot}/>
-        } else if game.kitchen.at(spot) is some(item) {
-          <div class="spot" role="img" aria-label={describe(spot)} title={item.kind.label}></div>
+        } else if replay.shown.at(spot) is some(item) {
+          <Still spot={spot} title={item.kind.label}/>
         }
       </Frame>
     }
@@ -50,7 +52,7 @@ pub view Spots() {
 }
 
 fn describe(spot: Int) -> Text {
-  "{words.place_name(game.fridge, spot)}: {words.item_name(game.kitchen.at(spot))}"
+  "{words.place_name(game.fridge, spot)}: {words.item_name(replay.shown.at(spot))}"
 }
 
 fn percent(part: Int, whole: Int) -> F64 { 100.0 * F64(part) / F64(whole) }
@@ -67,6 +69,17 @@ view Frame(spot: Int, children: view()) {
   >
     children()
   </div>
+}
+
+// A spot that can only be looked at. A mistake there gets a bubble with the other side's item.
+view Still(spot: Int, title: Str) {
+  if replay.compared?.at(spot) is some(other) and game.review.mark(spot) != :exact {
+    <div class="spot mistake" role="img" aria-label="{describe(spot)}, instead of {words.item_name(other)}" title={title} data-mark={game.review.mark(spot).name}>
+      <svg viewBox="-62 -108 124 124" class.mirrored={other.is_turned}><Grocery kind={other.kind}/></svg>
+    </div>
+  } else {
+    <div class="spot" role="img" aria-label={describe(spot)} title={title}></div>
+  }
 }
 
 view SpotButton(spot: Int) {

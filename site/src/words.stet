@@ -1,6 +1,7 @@
 // How the page names things and places.
 import ./fridges { Fridge }
 import ./groceries { Item }
+import ./recall { Mark }
 
 pub fn place_name(fridge: Fridge, spot: Int) -> Text {
   match fridge.place_of(spot) {
@@ -20,4 +21,11 @@ pub fn item_name(held: Item?) -> Text {
 // Every lopsided picture is drawn facing left.
 pub fn facing(item: Item) -> Str {
   if item.is_turned { "right" } else { "left" }
+}
+
+pub table mark_name(mark: Mark) -> Str {
+  :exact => "exactly right"
+  :backward => "in the right spot, facing the wrong way"
+  :nearby => "with the right group, in the wrong spot"
+  :astray => "in the wrong company"
 }

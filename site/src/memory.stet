@@ -1,0 +1,38 @@
+// What the player's tallies say about her memory, in words and in bars.
+import ./recall { Reading, Recall, Tally }
+
+table verdict(reading: Reading) -> Str {
+  :places_and_groups => "You remember actual places"
+  :groups_only => "You remember groups, more than places"
+  :places_only => "You remember places, more than groups"
+  :neither => "The groceries have you fooled"
+}
+
+table reason(reading: Reading) -> Str {
+  :places_and_groups => "You caught changes even where every group still looked whole."
+  :groups_only => "You noticed things in the wrong company, but changes that kept the groups whole got past you."
+  :places_only => "You caught the subtle changes, yet left things in the wrong company."
+  :neither => "Try naming each shelf's group, and then its order from left to right."
+}
+
+pub view Memory(recall: Recall) {
+  <div class="memory">
+    <h3>{verdict(recall.reading())}</h3>
+    <p>{reason(recall.reading())}</p>
+    <ul aria-label="Changes caught">
+      <Bar label="Changes that kept groups" tally={recall.places}/>
+      <Bar label="Changes that broke groups" tally={recall.groups}/>
+      if recall.facings.total > 0 { <Bar label="Things turned around" tally={recall.facings}/> }
+    </ul>
+  </div>
+}
+
+view Bar(label: Str, tally: Tally) {
+  share = if tally.total == 0 { 0.0 } else { 100.0 * F64(tally.caught) / F64(tally.total) }
+
+  <li>
+    <span>{label}</span>
+    <div class="track" aria-hidden="true"><div style.width="{share}%"></div></div>
+    <b>"{tally.caught} of {tally.total}"</b>
+  </li>
+}

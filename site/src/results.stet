@@ -1,0 +1,63 @@
+// The note at the end of a round.
+import widgets/tabs
+import ./game
+import ./memory { Memory }
+import ./recall { Mark }
+import ./replay { Showing }
+import ./stars { Stars }
+import ./words
+
+pub view Results() {
+  <Score/>
+  <tabs.Tabs
+    id="showing"
+    aria-label="What the fridge shows"
+    items={Showing.all}
+    selected={replay.showing}
+    on.select={replay.show(value)}
+  >
+    view label(choice) { {choice.label} }
+  </tabs.Tabs>
+  <tabs.Panel id="showing" class="detail">
+    match replay.showing {
+      :original => <Legend caption="This is how it was." hint="A bubble shows what you put there."/>
+      :answer => <Legend
+        caption="This is how you left it."
+        hint="A bubble shows what belonged there."
+      />
+    }
+  </tabs.Panel>
+  <Memory recall={game.review.recall()}/>
+}
+
+view Score() {
+  <div class="score">
+    <Stars count={game.stars}/>
+    <p>
+      <b>"{game.review.count(:exact)} of {game.fridge.size()}"</b>
+      " exactly right, in "
+      <b>{game.attempt.moves.with_noun("move", "moves")}</b>
+      ". It could be done in {game.party.par()}."
+    </p>
+  </div>
+}
+
+view Legend(caption: Str, hint: Str) {
+  marks = Mark.all.filter(mark => mark != :exact and game.review.count(mark) > 0)
+  false_alarms = game.review.false_alarms()
+
+  if marks.is_empty() {
+    <p>"{caption} Nobody would ever know that there had been a party."</p>
+    return
+  }
+
+  <p>"{caption} {hint}"</p>
+  <ul class="legend">
+    for mark in marks {
+      <li data-mark={mark.name}><b>"{game.review.count(mark)}"</b> " {words.mark_name(mark)}"</li>
+    }
+  </ul>
+  if false_alarms > 0 {
+    <p>"The party had left {false_alarms} of those alone."</p>
+  }
+}

@@ -1,0 +1,94 @@
+import test_tabs { BrowserTab, css }
+import ./playing {
+  carry, drawn, finish, open_scrambled, original, restore_monday, scrambled, swap, turn_around,
+}
+
+with test_tabs
+
+fn summary(tab: BrowserTab) -> List<Text> {
+  tab.texts(css(".note h2")) + [tab.name_of(css(".score .stars"))] + tab.texts(css(".score p"))
+}
+
+test "a perfect round earns three stars, and shows a memory for places" {
+  tab = open_scrambled()
+  restore_monday(tab)
+  finish(tab)
+  expect summary(tab) == [
+    "Not a crumb out of place",
+    "3 of 3 stars",
+    "12 of 12 exactly right, in 7 moves. It could be done in 7.",
+  ]
+  expect tab.count(css(".score .earned")) == 3 and tab.count(css(".mistake")) == 0
+  expect tab.is_visible("You remember actual places")
+}
+
+test "swapping the two watermelons is no mistake, though it takes moves" {
+  tab = open_scrambled()
+  restore_monday(tab)
+  swap(tab, 6, 7)
+  finish(tab)
+  expect summary(tab) == [
+    "Right, the long way round",
+    "2 of 3 stars",
+    "12 of 12 exactly right, in 10 moves. It could be done in 7.",
+  ]
+  expect tab.count(css(".score .earned")) == 2 and tab.count(css(".mistake")) == 0
+}
+
+test "someone who only sorts out the groups is told so" {
+  tab = open_scrambled()
+  swap(tab, 2, 11)
+  turn_around(tab, 8)
+  finish(tab)
+  expect summary(tab) == [
+    "Getting warmer",
+    "1 of 3 stars",
+    "10 of 12 exactly right, in 4 moves. It could be done in 7.",
+  ]
+  expect tab.is_visible("You remember groups, more than places")
+  expect tab.texts(css(".memory li")) == [
+    "Changes that kept groups 0 of 1",
+    "Changes that broke groups 1 of 1",
+    "Things turned around 1 of 1",
+  ]
+  expect tab.attribute(css(".memory li:nth-child(2) .track div"), "style") == "width: 100%;"
+  expect tab.texts(css(".legend li")) == ["2 with the right group, in the wrong spot"]
+}
+
+test "the original is shown first, and each mistake is marked on both fridges" {
+  tab = open_scrambled()
+  swap(tab, 3, 9)
+  finish(tab)
+  expect drawn(tab) == original
+  expect tab.texts(css(".legend li")) == [
+    "1 in the right spot, facing the wrong way",
+    "2 with the right group, in the wrong spot",
+    "4 in the wrong company",
+  ]
+  expect tab.is_visible("The party had left 2 of those alone.")
+  expect tab.count(css(".mistake")) == 7
+  backward = ".mistake[data-mark=backward]"
+  expect tab.name_of(css(backward))
+    == "shelf 3, spot 3: carrot, facing right, instead of carrot, facing left"
+  expect tab.count(css("{backward} .mirrored")) == 0
+  expect tab.attribute(css(".mistake[title=jam] .grocery"), "data-kind") == "ketchup"
+
+  tab.click("Yours")
+  expect drawn(tab)
+    == "butter milk mustard ketchup beets pickles melon melon carrot jam soy cheese - - -"
+  expect tab.count(css("{backward} .mirrored")) == 1
+  expect tab.attribute(css(".mistake[title=mustard] .grocery"), "data-kind") == "cheese"
+}
+
+test "a round can't end with something on the counter, and nothing moves once it has" {
+  tab = open_scrambled()
+  carry(tab, 1, 12)
+  finish(tab)
+  expect tab.is_visible("Everything on the counter has to go back in first.")
+  carry(tab, 12, 1)
+  finish(tab)
+  tab.click("Yours")
+  tab.press("ctrl+z")
+  tab.press("t")
+  expect drawn(tab) == scrambled and summary(tab)[0] == "They got away with it"
+}
