@@ -47,7 +47,7 @@ pub fn press(spot: Int) {
   if from == spot { return let_go() }
   if game.kitchen.is_free(spot) { return put_down(spot) }
   pick_up(spot)
-  @remark = "That spot's taken, so now you have the {label_at(spot)}. To swap two things, rest one on the counter."
+  @remark = "That spot's taken, so now you have the {words.label_at(game.kitchen, spot)}. To swap two things, rest one on the counter."
 }
 
 pub fn pick_up(spot: Int) {
@@ -74,7 +74,7 @@ fn put_down(to: Int) {
   from = @held else return
   let_go()
   @remark = if game.make(:carry(from, to)) {
-    "The {label_at(to)} is now on {words.place_name(game.fridge, to)}."
+    "The {words.label_at(game.kitchen, to)} is now on {words.place_name(game.fridge, to)}."
   } else {
     "That spot's taken. To swap two things, rest one on the counter."
   }
@@ -106,5 +106,3 @@ pub fn finish() {
   let_go()
   if not game.finish() { @remark = "Everything on the counter has to go back in first." }
 }
-
-fn label_at(spot: Int) -> Str { game.kitchen.at(spot)?.kind.label else "" }

@@ -57,6 +57,13 @@ pub fn Kitchen.after(self, move: Move) -> Kitchen? {
   Kitchen { spots }
 }
 
+// This kitchen, and then the one after each of the moves.
+pub fn Kitchen.through(self, moves: [Move]) -> List<Kitchen> {
+  var stages: List<Kitchen> = [self]
+  for i, move in moves { stages.push(stages[i].after(move) else panic("the move isn't allowed")) }
+  stages
+}
+
 pub fn Move.opposite(self) -> Move {
   match self {
     :carry(from, to) => :carry(to, from)

@@ -1,5 +1,6 @@
 // The note at the end of a round.
 import widgets/tabs
+import ./films { FridgeCam, WayBack }
 import ./game
 import ./memory { Memory }
 import ./recall { Mark }
@@ -25,6 +26,8 @@ pub view Results() {
         caption="This is how you left it."
         hint="A bubble shows what belonged there."
       />
+      :party => <FridgeCam/>
+      :way_back => <WayBack/>
     }
   </tabs.Panel>
   <Memory recall={game.review.recall()}/>

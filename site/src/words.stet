@@ -1,6 +1,8 @@
 // How the page names things and places.
 import ./fridges { Fridge }
 import ./groceries { Item }
+import ./kitchen { Kitchen, Move }
+import ./party { Dance }
 import ./recall { Mark }
 
 pub fn place_name(fridge: Fridge, spot: Int) -> Text {
@@ -28,4 +30,29 @@ pub table mark_name(mark: Mark) -> Str {
   :backward => "in the right spot, facing the wrong way"
   :nearby => "with the right group, in the wrong spot"
   :astray => "in the wrong company"
+}
+
+pub fn dance_story(dance: Dance, original: Kitchen) -> Text {
+  kinds = dance.spots.filter_map(spot => original.at(spot)?.kind)
+  (names, groups) = (kinds.map(kind => kind.label), kinds.map(kind => kind.group.label))
+  match dance.step {
+    :pirouette => "The {names[0]} turned around."
+    :tango => "The {names[0]} and the {names[1]} swapped, among the {groups[0]}."
+    :waltz => "The {names[0]}, {names[1]} and {names[2]} changed places, among the {groups[0]}."
+    :line_dance => "The {groups[0]} traded shelves with the {groups[1]}."
+    :hop => "The {names[0]} and the {names[1]} traded shelves."
+    :gatecrash => "The {names[0]} moved in from the door, and the {names[1]} moved out."
+    :conga => "The {names[0]}, {names[1]} and {names[2]} all left their groups."
+  }
+}
+
+pub fn move_story(move: Move, after: Kitchen, fridge: Fridge) -> Text {
+  match move {
+    :carry(_, to) => "Carry the {label_at(after, to)} to {place_name(fridge, to)}."
+    :turn(spot) => "Turn the {label_at(after, spot)} around."
+  }
+}
+
+pub fn label_at(kitchen: Kitchen, spot: Int) -> Text {
+  kitchen.at(spot)?.kind.label else "empty spot"
 }
