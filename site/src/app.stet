@@ -10,7 +10,10 @@ const config = site.Config { base: "./" }
 view Page() {
   var listener = shortcuts.Listener()
 
-  <div class="kitchen dark" on.keydown={if @listener.press(event, hand.shortcut_list) is some(id) { hand.run(id) }}>
+  <div
+    class="kitchen dark"
+    on.keydown={if @listener.press(event, hand.shortcut_list) is some(id) { hand.run(id) }}
+  >
     <header><h1>"After the " <em>"Fridge Party"</em></h1></header>
     <main>
       <Scene/>

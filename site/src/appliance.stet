@@ -34,10 +34,6 @@ pub view Cabinet(fridge: Fridge) {
   <Block class="seal" area={frame.inset(12)} radius={22}/>
   <Block area={inside} radius={12} fill="url(#lamp)"/>
   <path class="bulb" d="M{frame.middle() - 30} {inside.y}q0 9 12 9h36q12 0 12-9z"/>
-  for row in 0..fridge.shelves {
-    first = layout.area_of(fridge, row * fridge.per_shelf)
-    <Block class="glass" area={ledge(frame, first, 14)} radius={3}/>
-  }
 }
 
 pub view DoorLining(fridge: Fridge) {
@@ -52,14 +48,23 @@ pub view DoorLining(fridge: Fridge) {
       <Block class="glass" area={hatch} radius={14}/>
       <text class="stamp" x={hatch.middle()} y={hatch.y + 46}>"Frostmaster"</text>
     }
-    for rack in 0..fridge.racks {
-      first = layout.area_of(fridge, fridge.shelves * fridge.per_shelf + rack * fridge.per_rack)
-      <Block class="rack" area={ledge(frame, first, 18)} radius={6}/>
-    }
   </g>
   for y in [frame.y + 50, frame.bottom() - 90] {
     <Block class="chrome" area={Area { x: frame.x - 6, y, width: 12, height: 40 }} radius={5}/>
   }
+}
+
+pub view Ledges(fridge: Fridge) {
+  for row in 0..fridge.shelves {
+    first = layout.area_of(fridge, row * fridge.per_shelf)
+    <Block class="glass" area={ledge(layout.cabinet(fridge), first, 14)} radius={3}/>
+  }
+  <g class="swings">
+    for rack in 0..fridge.racks {
+      first = layout.area_of(fridge, fridge.shelves * fridge.per_shelf + rack * fridge.per_rack)
+      <Block class="rack" area={ledge(layout.door(fridge), first, 18)} radius={6}/>
+    }
+  </g>
 }
 
 pub view DoorFront(fridge: Fridge) {

@@ -56,3 +56,15 @@ test "leaving a film part of the way through stops it" {
   wait(10s)
   expect drawn(tab) == original and tab.count(css(".mistake")) == 5
 }
+
+test "the groceries only wake up on camera, where the dancers get the spotlight" {
+  tab = open_scrambled()
+  expect tab.count(css(".face")) == 0 and tab.count(css(".confetti")) == 1
+  finish(tab)
+  expect tab.count(css(".face")) == 0 and tab.count(css(".confetti")) == 0
+  tab.click("Fridge cam")
+  wait(5s)
+  expect tab.count(css(".face")) == 12 and tab.texts(css(".plaque")) == ["Fridge cam"]
+  expect tab.count(css(".featured")) == 2
+  expect tab.count(css(".featured [data-kind=mustard], .featured [data-kind=cheese]")) == 2
+}

@@ -19,7 +19,7 @@ test "a perfect round earns three stars, and shows a memory for places" {
     "12 of 12 exactly right, in 7 moves. It could be done in 7.",
   ]
   expect tab.count(css(".score .earned")) == 3 and tab.count(css(".mistake")) == 0
-  expect tab.is_visible("You remember actual places")
+  expect tab.is_visible("You remember actual places") and tab.count(css(".face")) == 12
 }
 
 test "swapping the two watermelons is no mistake, though it takes moves" {

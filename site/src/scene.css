@@ -18,6 +18,20 @@ svg { display: block; width: 100%; overflow: visible; pointer-events: none; }
 .facing { transition: scale 0.35s ease-in-out; }
 .turned { scale: -1 1; }
 
+/* Neighbors dance on opposite beats, and those whose dance it is get the spotlight. */
+.dancing { animation: sway 1s calc(var(--beat) * -0.5s) ease-in-out infinite; }
+.featured { filter: drop-shadow(0 0 3px #fff) drop-shadow(0 0 12px #fff2a8); }
+.piece:has(.dancing) { transition-duration: 0.9s; }
+
+@keyframes sway {
+  0%, 100% { transform: rotate(-4deg) scale(1.02, 0.95); }
+  25%, 75% { transform: translateY(-6px); }
+  50% { transform: rotate(4deg) scale(1.02, 0.95); }
+}
+
+.plaque rect { fill: var(--ink); stroke: var(--paper); stroke-width: 2; }
+.plaque text { fill: var(--paper); font: italic 700 22px var(--font-heading); text-anchor: middle; }
+
 /* The door's lining and what's in its racks swing together. */
 svg :global(.swings) { transform-origin: var(--hinge) 0; }
 .closing :global(.swings) { animation: lining-closes 0.8s ease-in both; }
