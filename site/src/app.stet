@@ -1,9 +1,11 @@
 // After the Fridge Party: remember a fridge, and put it back once the groceries have danced.
 import site
+import widgets/dialog
 import widgets/shortcuts
 import ./hand
 import ./panel { Panel }
 import ./scene { Scene }
+import ./week { Week }
 
 const config = site.Config { base: "./" }
 
@@ -14,10 +16,14 @@ view Page() {
     class="kitchen dark"
     on.keydown={if @listener.press(event, hand.shortcut_list) is some(id) { hand.run(id) }}
   >
-    <header><h1>"After the " <em>"Fridge Party"</em></h1></header>
+    <header id="top">
+      <h1>"After the " <em>"Fridge Party"</em></h1>
+      <Week/>
+    </header>
     <main>
       <Scene/>
       <Panel/>
     </main>
+    <dialog.ConfirmDialog/>
   </div>
 }

@@ -1,10 +1,12 @@
 // The round that's being played.
 import router
+import storage
 import extra/undo
 import ./attempt { Attempt, stars_for }
 import ./kitchen { Kitchen, Move }
 import ./nights { Night, Ticket }
 import ./recall { Review }
+import ./record { Record }
 
 pub type Phase = studying | closing | shut | opening | restoring | reviewing
 
@@ -12,10 +14,16 @@ pub type Phase = studying | closing | shut | opening | restoring | reviewing
 const swing_time = 800ms
 const party_time = 2600ms
 
-pub var ticket = linked_ticket() else random_ticket(:monday)
+live saved = storage.slot("fridge-party", Record {})
+pub live record = @saved.value
+
+pub var ticket = linked_ticket() else random_ticket(@record.next_night())
 pub var phase = Phase.studying
 pub var attempt = Attempt(Kitchen([]))
 var history = undo.History<Attempt>.new()
+
+// Whether the round that has just ended was a party that had been played before.
+pub var was_repeat = false
 
 pub live fridge = @ticket.night.fridge
 pub live party = @ticket.party()
@@ -28,7 +36,13 @@ pub live kitchen = if @phase is :studying | :closing { @party.original() } else 
 
 fn linked_ticket() -> Ticket? { Ticket.parse(try router.query("party")) }
 
-fn random_ticket(night: Night) -> Ticket { Ticket { night, seed: u32(Random.below(1_000_000)) } }
+fn random_ticket(night: Night) -> Ticket { Ticket { night, seed: u32(Random.below(1_000_000_000)) } }
+
+pub fn begin(night: Night) {
+  close_door.stop()
+  @ticket = random_ticket(night)
+  @phase = :studying
+}
 
 pub action close_door() {
   skip if running
@@ -60,5 +74,7 @@ pub fn take_back() {
 pub fn finish() -> Bool {
   if @phase != :restoring or not @attempt.kitchen.is_tidy() { return false }
   @phase = :reviewing
+  (played, earned, recall) = (@ticket, @stars, @review.recall())
+  @was_repeat = not @saved.change(it => it.add(played, earned, recall))
   true
 }

@@ -85,6 +85,11 @@ pub fn let_go() {
   @remark = instructions
 }
 
+pub fn reset() {
+  let_go()
+  (@latest_id, @cursor) = (none, 0)
+}
+
 pub fn turn(spot: Int) {
   item = game.kitchen.at(spot) else return
   if game.make(:turn(spot)) {

@@ -1,4 +1,5 @@
 // The note at the end of a round.
+import icons { Icon }
 import widgets/tabs
 import ./films { FridgeCam, WayBack }
 import ./game
@@ -6,6 +7,7 @@ import ./memory { Memory }
 import ./recall { Mark }
 import ./replay { Showing }
 import ./stars { Stars }
+import ./week
 import ./words
 
 pub view Results() {
@@ -31,6 +33,21 @@ pub view Results() {
     }
   </tabs.Panel>
   <Memory recall={game.review.recall()}/>
+  if game.was_repeat { <p class="muted">"You've played this very fridge before, so it isn't added to your record."</p> }
+  <Onward/>
+}
+
+view Onward() {
+  night = game.ticket.night
+
+  <div class="buttons">
+    if night.next() is some(next) {
+      <button on.click={week.open_night(night)}>"Another {night.label}"</button>
+      <button class="primary" on.click={week.open_night(next)}>{next.label} <Icon name={icons.arrow_right}/></button>
+    } else {
+      <button class="primary" on.click={week.open_night(night)}>"Another {night.label}"</button>
+    }
+  </div>
 }
 
 view Score() {

@@ -1,0 +1,77 @@
+import test_tabs { BrowserTab, css, open_blank_tab, open_tab, wait }
+import ./playing {
+  carry, drawn, finish, monday, move_count, open_scrambled, restore_monday, sit_out_the_party, spot,
+}
+
+with test_tabs
+
+fn tonight(tab: BrowserTab) -> Text { tab.name_of(css("nav [aria-current=true]")) }
+
+test "stars are kept, and the next visit starts on the next night" {
+  tab = open_scrambled()
+  restore_monday(tab)
+  finish(tab)
+  expect tonight(tab) == "Monday, 3 of 3 stars"
+  tab.click("Way back")
+  wait(7s)
+  tab.click("Tuesday")
+  expect tonight(tab) == "Tuesday, 0 of 3 stars" and tab.is_visible("Take a good look")
+  tab.reload()
+  expect tonight(tab) == "Tuesday, 0 of 3 stars" and tab.count(css("nav .earned")) == 3
+}
+
+test "a worse round takes no stars away, and each round starts clean" {
+  tab = open_scrambled()
+  restore_monday(tab)
+  finish(tab)
+  tab.click("Fridge cam")
+  tab.click("Another Monday")
+  sit_out_the_party(tab)
+  expect move_count(tab) == "0 moves" and tab.is_disabled("Undo")
+  finish(tab)
+  expect tab.texts(css(".plaque")) == ["Original"] and tab.is_visible("They got away with it")
+  expect tonight(tab) == "Monday, 3 of 3 stars"
+}
+
+test "a party that's open in two tabs counts only once" {
+  (first, second) = (open_scrambled(), open_scrambled())
+  restore_monday(second)
+  finish(first)
+  finish(second)
+  notice = "You've played this very fridge before, so it isn't added to your record."
+  expect second.is_visible(notice) and not first.is_visible(notice)
+  expect tonight(second) == "Monday, 0 of 3 stars"
+}
+
+test "leaving a half-tidied fridge asks first" {
+  tab = open_scrambled()
+  carry(tab, 0, 12)
+  tab.click(spot(1))
+  tab.click("Sunday, 0 of 3 stars")
+  tab.click("Keep tidying")
+  expect move_count(tab) == "1 move"
+  tab.click("Sunday, 0 of 3 stars")
+  tab.click("Leave it")
+  expect tab.count(css(".grocery")) == 24 and tab.count(css(".lifted")) == 0
+}
+
+test "choosing another night while the door is shut calls the party off" {
+  tab = open_tab(monday)
+  tab.click("Close the door")
+  wait(2s)
+  tab.click("Friday, 0 of 3 stars")
+  fresh = drawn(tab, spots: 23)
+  wait(10s)
+  expect tab.is_visible("Take a good look") and drawn(tab, spots: 23) == fresh
+}
+
+test "the game goes on when the saved record is damaged, or can't be written" {
+  tab = open_blank_tab()
+  tab.store(:local, "fridge-party", `{"best":{"monday":9}}`)
+  tab.visit(monday)
+  expect tonight(tab) == "Monday, 0 of 3 stars"
+  tab.set_storage_full(true)
+  sit_out_the_party(tab)
+  finish(tab)
+  expect tab.is_visible("They got away with it")
+}
