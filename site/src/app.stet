@@ -2,6 +2,8 @@
 import site
 import widgets/dialog
 import widgets/shortcuts
+import widgets/toasts
+import ./extras { Extras }
 import ./hand
 import ./panel { Panel }
 import ./scene { Scene }
@@ -19,11 +21,13 @@ view Page() {
     <header id="top">
       <h1>"After the " <em>"Fridge Party"</em></h1>
       <Week/>
+      <Extras/>
     </header>
     <main>
       <Scene/>
       <Panel/>
     </main>
     <dialog.ConfirmDialog/>
+    <toasts.ToastList/>
   </div>
 }

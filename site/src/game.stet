@@ -78,3 +78,5 @@ pub fn finish() -> Bool {
   @was_repeat = not @saved.change(it => it.add(played, earned, recall))
   true
 }
+
+pub fn forget() { @saved.set(Record {}) }
