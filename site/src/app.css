@@ -1,5 +1,5 @@
 .kitchen {
-  --stage-height: max(26rem, 100dvh - 5.5rem);
+  --stage-height: max(22rem, 100dvh - 5.5rem);
   min-height: 100dvh;
   overflow: clip;
   color: var(--paper);
@@ -25,17 +25,22 @@ h1 em { color: var(--pink); }
 
 main {
   display: grid;
-  grid-template-columns: minmax(0, 1fr) 24rem;
+  grid-template-columns: minmax(0, 1fr) min(24rem, 48vw);
   align-items: start;
   gap: 2rem;
 }
 
 main > :global(section) { margin-block: 1.3rem 0.5rem; }
 
-@media (max-width: 52rem) {
-  .kitchen { --stage-height: max(20rem, 100dvh - 21rem); }
+@media (max-width: 58rem) {
   header { flex-wrap: wrap; min-height: 0; padding: 0.6rem 0.75rem 0; }
-  h1 { font-size: 1.4rem; }
+  h1 { font-size: clamp(1.1rem, 6vw, 1.5rem); }
+}
+
+/* On an upright screen, the note goes under the counter. */
+@media (max-width: 40rem), (max-width: 64rem) and (orientation: portrait) {
+  .kitchen { --stage-height: max(20rem, 100dvh - 22rem); }
   main { grid-template-columns: minmax(0, 1fr); gap: 0; padding: 0; }
-  main > :global(section) { margin: 0.6rem 0.75rem 1rem; }
+  main > :global(section) { width: min(100% - 1.5rem, 34rem); margin: 0.4rem auto 1rem; }
+  main > :global(section::before) { display: none; }
 }

@@ -6,9 +6,9 @@ import ./replay
 import ./words
 
 table remark_on(outcome: Outcome) -> Str {
-  :undone    => "You caught it."
+  :undone    => "You put it right."
   :regrouped => "You mended the groups, but not the order."
-  :missed    => "You missed it."
+  :missed    => "You didn't put it right."
 }
 
 pub view FridgeCam() {

@@ -14,14 +14,15 @@ test "the fridge cam shows each dance, and says whether it was caught" {
   tab.click("Fridge cam")
   expect drawn(tab) == original and tab.is_visible("Dance 0 of 3")
   tab.click("Step forward")
-  expect caption(tab) == "Pirouette. The carrot turned around. You caught it."
+  expect caption(tab) == "Pirouette. The carrot turned around. You put it right."
   expect drawn(tab) == original.replace("carrot*", "carrot")
   tab.click("Step forward")
   expect caption(tab)
     == "Gatecrash. The mustard moved in from the door, and the cheese moved out. You mended the groups, but not the order."
   tab.click("Step forward")
   tab.click("Step forward")
-  expect caption(tab) == "Tango. The milk and the butter swapped, among the dairy. You missed it."
+  expect caption(tab)
+    == "Tango. The milk and the butter swapped, among the dairy. You didn't put it right."
   expect drawn(tab) == scrambled and tab.is_visible("Dance 3 of 3")
 }
 

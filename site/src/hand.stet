@@ -109,5 +109,7 @@ pub fn undo() {
 
 pub fn finish() {
   let_go()
-  if not game.finish() { @remark = "Everything on the counter has to go back in first." }
+  if not game.finish() {
+    @remark = "Everything on the counter has to go back in first."
+  }
 }

@@ -63,7 +63,7 @@ test "undo gives the move back, and lets go of what was held" {
 
 test "the keyboard reaches the shelves, the door and the counter" {
   tab = open_scrambled()
-  tab.focus(spot(0))
+  expect tab.is_focused(spot(0))
   for key in ["left", "right", "t", "right", "right", "down", "down", "enter", "down", "enter"] {
     tab.press(key)
   }

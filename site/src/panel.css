@@ -45,7 +45,7 @@
 /* It keeps its height, so that the buttons below don't move as its words change. */
 .remark { min-height: 3lh; color: #665a68; }
 
-@media (max-width: 52rem) {
+@media (max-width: 58rem) {
   .note { padding: 1.1rem; gap: 0.6rem; }
   .note :global(h2) { font-size: 1.4rem; }
 }

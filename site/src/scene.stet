@@ -76,8 +76,19 @@ view Piece(spot: Int, item: Item) {
   }
 
   <g class.swings={game.fridge.place_of(spot) is :rack(_, _)}>
-    <g class="piece" data-spot={spot} class.dragged={pointer is not none} style.translate="{x}px {y}px">
-      <g class="pose" class.lifted={hand.held == spot} class.dancing={@are_awake} class.featured={replay.dance?.spots.has(spot) == true} style.--beat={item.id % 2}>
+    <g
+      class="piece"
+      data-spot={spot}
+      class.dragged={pointer is not none}
+      style.translate="{x}px {y}px"
+    >
+      <g
+        class="pose"
+        class.lifted={hand.held == spot}
+        class.dancing={@are_awake}
+        class.featured={replay.dance?.spots.has(spot) == true}
+        style.--beat={item.id % 2}
+      >
         <g class="facing" class.turned={item.is_turned}>
           <Grocery kind={item.kind}/>
           if @are_awake { <Face kind={item.kind}/> }

@@ -21,9 +21,9 @@ button.free { cursor: default; touch-action: auto; }
 .turn {
   position: absolute;
   z-index: 1;
-  top: 96%;
+  top: 100%;
   left: 50%;
-  translate: -50% 0;
+  translate: -50% -35%;
   border: 2px solid #fff;
   border-radius: 2rem;
   background: var(--ink);
@@ -47,4 +47,12 @@ button.free { cursor: default; touch-action: auto; }
 
 @keyframes appear {
   from { opacity: 0; }
+}
+
+@media (max-width: 40rem) {
+  .mistake { border-width: 2px; }
+  .mistake svg { width: 52%; border-width: 1px; }
+
+  /* It mustn't cover the spot below, which may be where the item is going. */
+  .turn { min-height: 1.9rem; height: 1.9rem; gap: 0.2rem; padding: 0 0.5rem; font-size: 0.8rem; }
 }

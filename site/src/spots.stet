@@ -102,6 +102,7 @@ view SpotButton(spot: Int) {
     class.on-counter={spot >= game.fridge.size()}
     aria-label={describe(spot)}
     aria-pressed={hand.held == spot}
+    autofocus={spot == 0}
     tabindex={if hand.cursor == spot { 0 } else { -1 }}
     on.focus={hand.point_at(spot)}
     on.click={hand.press(spot)}

@@ -17,7 +17,7 @@ button > :global(.stars) { font-size: 0.75rem; }
 button:hover { background: rgb(255 255 255 / 0.1); }
 button[aria-current="true"] { background: var(--paper); color: var(--ink); }
 
-@media (max-width: 52rem) {
+@media (max-width: 58rem) {
   nav { order: 1; width: 100%; gap: 0; }
   button { padding-inline: 0; font-size: 0.85rem; }
 }
