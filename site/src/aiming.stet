@@ -11,7 +11,8 @@ pub data Point { x: Int, y: Int }
 // The spot where something that's dragged from `from` would land. Anywhere on the counter will do.
 pub fn target(fridge: Fridge, kitchen: Kitchen, from: Int, point: Point) -> Int? {
   if point.y > layout.cabinet(fridge).bottom() {
-    resting = kitchen.all_spots()[fridge.size()..].filter(spot => kitchen.is_free(spot) or spot == from)
+    resting =
+      kitchen.all_spots()[fridge.size()..].filter(spot => kitchen.is_free(spot) or spot == from)
     return resting.min_by(spot => distance(fridge, spot, point))
   }
 

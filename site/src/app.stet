@@ -16,7 +16,11 @@ view Page() {
 
   <div
     class="kitchen dark"
-    on.keydown={if @listener.press(event, hand.shortcut_list) is some(id) { hand.run(id) }}
+    on.keydown={
+      if @listener.press(event, hand.shortcut_list) is some(id) and not event.repeat {
+        hand.run(id)
+      }
+    }
   >
     <header id="top">
       <h1>"After the " <em>"Fridge Party"</em></h1>

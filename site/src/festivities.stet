@@ -24,7 +24,14 @@ fn scatter(fridge: Fridge, seed: u32) -> List<Fleck> {
 pub view Confetti(fridge: Fridge, seed: u32) {
   <g class="confetti">
     for i, fleck in scatter(fridge, seed) key i {
-      <rect x="-4" y="-2" width="8" height="4" fill={colors[i % colors.size]} transform="translate({fleck.x} {fleck.y}) rotate({fleck.angle})"/>
+      <rect
+        x="-4"
+        y="-2"
+        width="8"
+        height="4"
+        fill={colors[i % colors.size]}
+        transform="translate({fleck.x} {fleck.y}) rotate({fleck.angle})"
+      />
     }
   </g>
 }

@@ -36,7 +36,9 @@ pub live kitchen = if @phase is :studying | :closing { @party.original() } else 
 
 fn linked_ticket() -> Ticket? { Ticket.parse(try router.query("party")) }
 
-fn random_ticket(night: Night) -> Ticket { Ticket { night, seed: u32(Random.below(1_000_000_000)) } }
+fn random_ticket(night: Night) -> Ticket {
+  Ticket { night, seed: u32(Random.below(1_000_000_000)) }
+}
 
 pub fn begin(night: Night) {
   close_door.stop()

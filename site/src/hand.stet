@@ -43,6 +43,7 @@ pub fn run(shortcut: Shortcut) {
 pub fn point_at(spot: Int) { @cursor = spot }
 
 pub fn press(spot: Int) {
+  if @pointer is not none { return }  // The hand is busy with a drag.
   from = @held else return pick_up(spot)
   if from == spot { return let_go() }
   if game.kitchen.is_free(spot) { return put_down(spot) }
@@ -51,6 +52,7 @@ pub fn press(spot: Int) {
 }
 
 pub fn pick_up(spot: Int) {
+  if game.phase != :restoring { return }
   item = game.kitchen.at(spot) else {
     @remark = "That spot is empty. Pick something up first."
     return

@@ -83,3 +83,12 @@ test "keys do nothing until the door has reopened" {
   wait(2s)
   expect drawn(tab) == scrambled
 }
+
+test "holding T down turns something only once" {
+  tab = open_scrambled()
+  tab.click(spot(1))
+  tab.key_down("t")
+  tab.key_repeat("t")
+  tab.key_up("t")
+  expect move_count(tab) == "1 move"
+}

@@ -60,7 +60,10 @@ pub fn Kitchen.after(self, move: Move) -> Kitchen? {
 // This kitchen, and then the one after each of the moves.
 pub fn Kitchen.through(self, moves: [Move]) -> List<Kitchen> {
   var stages: List<Kitchen> = [self]
-  for i, move in moves { stages.push(stages[i].after(move) else panic("the move isn't allowed")) }
+  for i, move in moves {
+    stages.push(stages[i].after(move) else panic("the move isn't allowed"))
+  }
+
   stages
 }
 

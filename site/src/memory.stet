@@ -3,16 +3,16 @@ import ./recall { Reading, Recall, Tally }
 
 table verdict(reading: Reading) -> Str {
   :places_and_groups => "You remember actual places"
-  :groups_only => "You remember groups, more than places"
-  :places_only => "You remember places, more than groups"
-  :neither => "The groceries have you fooled"
+  :groups_only       => "You remember groups, more than places"
+  :places_only       => "You remember places, more than groups"
+  :neither           => "The groceries have you fooled"
 }
 
 table reason(reading: Reading) -> Str {
   :places_and_groups => "You caught changes even where every group still looked whole."
-  :groups_only => "You noticed things in the wrong company, but changes that kept the groups whole got past you."
-  :places_only => "You caught the subtle changes, yet left things in the wrong company."
-  :neither => "Try naming each shelf's group, and then its order from left to right."
+  :groups_only       => "You noticed things in the wrong company, but changes that kept the groups whole got past you."
+  :places_only       => "You caught the subtle changes, yet left things in the wrong company."
+  :neither           => "Try naming each shelf's group, and then its order from left to right."
 }
 
 pub view Memory(recall: Recall) {

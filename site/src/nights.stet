@@ -9,7 +9,7 @@ pub table Night | label: Str  | title: Str                | fridge: Fridge {
   wednesday     | "Wednesday" | "Somebody starts a conga" | :wide
   thursday      | "Thursday"  | "The barn dance"          | :wide
   friday        | "Friday"    | "Disco on ice"            | :tall
-  saturday      | "Saturday"  | "Fridge night fever"  | :tall
+  saturday      | "Saturday"  | "Fridge night fever"      | :tall
   sunday        | "Sunday"    | "The grand ball"          | :grand
 }
 

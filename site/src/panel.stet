@@ -12,9 +12,9 @@ live heading = match game.phase {
 }
 
 table headline(stars: Int) -> Str {
-  3 => "Not a crumb out of place"
-  2 => "Right, the long way round"
-  1 => "Getting warmer"
+  3    => "Not a crumb out of place"
+  2    => "Right, the long way round"
+  1    => "Getting warmer"
   else => "They got away with it"
 }
 
@@ -51,7 +51,9 @@ view Restoring() {
     <button disabled={not game.can_undo} on.click={hand.undo()}>
       <Icon name={icons.undo_2}/>"Undo"
     </button>
-    <button class="primary" on.click={hand.finish()}><Icon name={icons.check}/>"That's how it was"</button>
+    <button class="primary" on.click={hand.finish()}>
+      <Icon name={icons.check}/>"That's how it was"
+    </button>
   </div>
 }
 

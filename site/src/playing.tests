@@ -3,8 +3,12 @@ import test_tabs { BrowserTab, css, open_tab, wait }
 
 // Most of the tests play this party. A star marks something that's turned around.
 pub const monday = "/?party=monday-1"
-pub const original = "milk butter cheese jam beets pickles melon melon carrot* ketchup soy mustard - - -"
-pub const scrambled = "butter milk mustard jam beets pickles melon melon carrot ketchup soy cheese - - -"
+
+pub const original =
+  "milk butter cheese jam beets pickles melon melon carrot* ketchup soy mustard - - -"
+
+pub const scrambled =
+  "butter milk mustard jam beets pickles melon melon carrot ketchup soy cheese - - -"
 
 // What's drawn at each spot, with a dash for one that's empty.
 pub fn drawn(tab: BrowserTab, spots: Int = 15) -> Text {

@@ -3,11 +3,11 @@
 import ./game
 import ./kitchen { Kitchen }
 
-pub table Showing | label: Str | frame_time: Duration {
-  original | "Original" | 0s
-  answer | "Yours" | 0s
-  party | "Fridge cam" | 2400ms
-  way_back | "Way back" | 1200ms
+pub table Showing | label: Str   | frame_time: Duration {
+  original        | "Original"   | 0s
+  answer          | "Yours"      | 0s
+  party           | "Fridge cam" | 2400ms
+  way_back        | "Way back"   | 1200ms
 }
 
 pub var showing = Showing.original

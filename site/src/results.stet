@@ -33,7 +33,9 @@ pub view Results() {
     }
   </tabs.Panel>
   <Memory recall={game.review.recall()}/>
-  if game.was_repeat { <p class="muted">"You've played this very fridge before, so it isn't added to your record."</p> }
+  if game.was_repeat {
+    <p class="muted">"You've played this very fridge before, so it isn't added to your record."</p>
+  }
   <Onward/>
 }
 
@@ -43,7 +45,9 @@ view Onward() {
   <div class="buttons">
     if night.next() is some(next) {
       <button on.click={week.open_night(night)}>"Another {night.label}"</button>
-      <button class="primary" on.click={week.open_night(next)}>{next.label} <Icon name={icons.arrow_right}/></button>
+      <button class="primary" on.click={week.open_night(next)}>
+        {next.label} <Icon name={icons.arrow_right}/>
+      </button>
     } else {
       <button class="primary" on.click={week.open_night(night)}>"Another {night.label}"</button>
     }

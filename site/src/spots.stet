@@ -74,8 +74,16 @@ view Frame(spot: Int, children: view()) {
 // A spot that can only be looked at. A mistake there gets a bubble with the other side's item.
 view Still(spot: Int, title: Str) {
   if replay.compared?.at(spot) is some(other) and game.review.mark(spot) != :exact {
-    <div class="spot mistake" role="img" aria-label="{describe(spot)}, instead of {words.item_name(other)}" title={title} data-mark={game.review.mark(spot).name}>
-      <svg viewBox="-62 -108 124 124" class.mirrored={other.is_turned}><Grocery kind={other.kind}/></svg>
+    <div
+      class="spot mistake"
+      role="img"
+      aria-label="{describe(spot)}, instead of {words.item_name(other)}"
+      title={title}
+      data-mark={game.review.mark(spot).name}
+    >
+      <svg viewBox="-62 -108 124 124" class.mirrored={other.is_turned}>
+        <Grocery kind={other.kind}/>
+      </svg>
     </div>
   } else {
     <div class="spot" role="img" aria-label={describe(spot)} title={title}></div>

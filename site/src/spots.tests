@@ -76,3 +76,12 @@ test "a finger can drag or tap, and an interrupted touch moves nothing" {
   tab.tap(spot(0))
   expect drawn(tab) == scrambled and move_count(tab) == "2 moves"
 }
+
+test "a key that's pressed in the middle of a drag doesn't change what's being carried" {
+  tab = open_scrambled()
+  start_dragging(tab, 0, 12)
+  tab.press("right")
+  tab.press("enter")
+  tab.pointer_up()
+  expect drawn(tab) == butter_on_counter
+}

@@ -26,10 +26,10 @@ pub fn facing(item: Item) -> Str {
 }
 
 pub table mark_name(mark: Mark) -> Str {
-  :exact => "exactly right"
+  :exact    => "exactly right"
   :backward => "in the right spot, facing the wrong way"
-  :nearby => "with the right group, in the wrong spot"
-  :astray => "in the wrong company"
+  :nearby   => "with the right group, in the wrong spot"
+  :astray   => "in the wrong company"
 }
 
 pub fn dance_story(dance: Dance, original: Kitchen) -> Text {

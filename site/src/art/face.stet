@@ -2,17 +2,17 @@
 import ../groceries { Kind }
 
 table eyes_of(kind: Kind) -> (Int, Int) {
-  :milk => (-8, -56)
-  :cheese => (6, -32)
-  :butter or :eggs or :flan => (0, -42)
-  :carrot => (4, -40)
-  :eggplant => (8, -32)
-  :fish => (-18, -38)
-  :cake or :chicken => (-10, -38)
+  :milk                              => (-8, -56)
+  :cheese                            => (6, -32)
+  :butter or :eggs or :flan          => (0, -42)
+  :carrot                            => (4, -40)
+  :eggplant                          => (8, -32)
+  :fish                              => (-18, -38)
+  :cake or :chicken                  => (-10, -38)
   :apple or :melon or :soy or :honey => (0, -40)
   :yogurt or :noodles or :jam or :beets or :soda => (0, -50)
-  :lemonade => (-6, -56)
-  else => (0, -60)
+  :lemonade                          => (-6, -56)
+  else                               => (0, -60)
 }
 
 pub view Face(kind: Kind) {
