@@ -1,5 +1,6 @@
 .score { display: flex; align-items: center; gap: 0.8rem; }
 .score > :global(.stars) { font-size: 1.9rem; }
+.par { display: block; }
 .score p { line-height: 1.3; }
 
 .detail { display: grid; align-content: start; gap: 0.4rem; min-height: 6.5rem; padding: 0; font-size: 0.9rem; }

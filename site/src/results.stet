@@ -61,7 +61,8 @@ view Score() {
       <b>"{game.review.count(:exact)} of {game.fridge.size()}"</b>
       " exactly right, in "
       <b>{game.attempt.moves.with_noun("move", "moves")}</b>
-      ". It could be done in {game.party.par()}."
+      ". "
+      <span class="par">"It could be done in {game.party.par()}."</span>
     </p>
   </div>
 }
@@ -72,6 +73,7 @@ view Legend(caption: Str, hint: Str) {
 
   if marks.is_empty() {
     <p>"{caption} Nobody would ever know that there had been a party."</p>
+    <p><button class="link" on.click={replay.show(:party)}>"See what they got up to"</button></p>
     return
   }
 

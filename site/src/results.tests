@@ -20,6 +20,8 @@ test "a perfect round earns three stars, and shows a memory for places" {
   ]
   expect tab.count(css(".score .earned")) == 3 and tab.count(css(".mistake")) == 0
   expect tab.is_visible("You remember actual places") and tab.count(css(".face")) == 12
+  tab.click("See what they got up to")
+  expect tab.texts(css(".plaque")) == ["Fridge cam"]
 }
 
 test "swapping the two watermelons is no mistake, though it takes moves" {
