@@ -3,6 +3,7 @@ import site
 import widgets/dialog
 import widgets/shortcuts
 import widgets/toasts
+import widgets/tooltips
 import ./extras { Extras }
 import ./hand
 import ./panel { Panel }
@@ -33,5 +34,6 @@ view Page() {
     </main>
     <dialog.ConfirmDialog/>
     <toasts.ToastList/>
+    <tooltips.Tooltips/>
   </div>
 }

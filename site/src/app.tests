@@ -1,4 +1,4 @@
-import test_tabs { css, open_tab, wait }
+import test_tabs { css, open_tab, role, wait }
 import ./playing { drawn, monday, original, scrambled }
 
 with test_tabs
@@ -19,4 +19,11 @@ test "the fridge waits to be studied, and changes only while the door is shut" {
 test "a damaged link gets an ordinary Monday" {
   tab = open_tab("/?party=caturday-9")
   expect tab.is_visible("Monday · A quiet get-together") and tab.count(css(".grocery")) == 12
+}
+
+test "pointing at a grocery names it" {
+  tab = open_tab(monday)
+  tab.hover(role(:img, "shelf 2, spot 2: beet jar"))
+  wait(1s)
+  expect tab.texts(css("[role=tooltip]")) == ["beet jar"]
 }

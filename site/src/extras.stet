@@ -29,7 +29,7 @@ pub view Extras() {
     <button
       class="ghost icon"
       aria-label="Your memory so far"
-      title="Your memory so far"
+      data-tip="Your memory so far"
       on.click={@open = :notebook}
     >
       <Icon name={icons.brain}/>
@@ -37,7 +37,7 @@ pub view Extras() {
     <button
       class="ghost icon"
       aria-label="Share this fridge"
-      title="Share this fridge"
+      data-tip="Share this fridge"
       on.click={share()}
     >
       <Icon name={icons.share_2}/>
@@ -45,7 +45,7 @@ pub view Extras() {
     <button
       class="ghost icon"
       aria-label="How to play"
-      title="How to play"
+      data-tip="How to play"
       on.click={@open = :rules}
     >
       <Icon name={icons.circle_help}/>

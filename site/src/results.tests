@@ -73,13 +73,13 @@ test "the original is shown first, and each mistake is marked on both fridges" {
   expect tab.name_of(css(backward))
     == "shelf 3, spot 3: carrot, facing right, instead of carrot, facing left"
   expect tab.count(css("{backward} .mirrored")) == 0
-  expect tab.attribute(css(".mistake[title=jam] .grocery"), "data-kind") == "ketchup"
+  expect tab.attribute(css(".mistake[data-tip=jam] .grocery"), "data-kind") == "ketchup"
 
   tab.click("Yours")
   expect drawn(tab)
     == "butter milk mustard ketchup beets pickles melon melon carrot jam soy cheese - - -"
   expect tab.count(css("{backward} .mirrored")) == 1
-  expect tab.attribute(css(".mistake[title=mustard] .grocery"), "data-kind") == "cheese"
+  expect tab.attribute(css(".mistake[data-tip=mustard] .grocery"), "data-kind") == "cheese"
 }
 
 test "a round can't end with something on the counter, and nothing moves once it has" {

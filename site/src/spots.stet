@@ -44,7 +44,7 @@ pub view Spots() {
         if game.phase == :restoring {
           <SpotButton spot={spot}/>
         } else if replay.shown.at(spot) is some(item) {
-          <Still spot={spot} title={item.kind.label}/>
+          <Still spot={spot} name={item.kind.label}/>
         }
       </Frame>
     }
@@ -72,13 +72,13 @@ view Frame(spot: Int, children: view()) {
 }
 
 // A spot that can only be looked at. A mistake there gets a bubble with the other side's item.
-view Still(spot: Int, title: Str) {
+view Still(spot: Int, name: Str) {
   if replay.compared?.at(spot) is some(other) and game.review.mark(spot) != :exact {
     <div
       class="spot mistake"
       role="img"
       aria-label="{describe(spot)}, instead of {words.item_name(other)}"
-      title={title}
+      data-tip={name}
       data-mark={game.review.mark(spot).name}
     >
       <svg viewBox="-62 -108 124 124" class.mirrored={other.is_turned}>
@@ -86,7 +86,7 @@ view Still(spot: Int, title: Str) {
       </svg>
     </div>
   } else {
-    <div class="spot" role="img" aria-label={describe(spot)} title={title}></div>
+    <div class="spot" role="img" aria-label={describe(spot)} data-tip={name}></div>
   }
 }
 

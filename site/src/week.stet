@@ -36,7 +36,7 @@ pub view Week() {
         class="plain"
         aria-label="{night.label}, {stars} of 3 stars"
         aria-current={night == game.ticket.night}
-        title={night.title}
+        data-tip={night.title}
         on.click={open_night(night)}
       >
         {night.label.first_bytes(3)}
