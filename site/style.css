@@ -21,6 +21,8 @@
 
 body { background: var(--night); }
 
+[role="tooltip"] { border: 1px solid var(--paper); background: var(--ink); color: var(--paper); }
+
 @media (prefers-reduced-motion: reduce) {
   *, ::before, ::after { animation: none !important; transition: none !important; }
 }
