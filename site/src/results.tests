@@ -53,6 +53,7 @@ test "someone who only sorts out the groups is told so" {
     "Changes that broke groups 1 of 1",
     "Things turned around 1 of 1",
   ]
+  expect tab.attribute(css(".memory li:nth-child(1) .track div"), "style") == "width: 0%;"
   expect tab.attribute(css(".memory li:nth-child(2) .track div"), "style") == "width: 100%;"
   expect tab.texts(css(".legend li")) == ["2 with the right group, in the wrong spot"]
 }

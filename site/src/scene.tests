@@ -1,7 +1,7 @@
 import test_tabs { BoundingBox, css, open_tab }
 import ./groceries { Kind }
 import ./nights { Ticket }
-import ./playing { carry, finish, open_scrambled, sit_out_the_party, turn_around }
+import ./playing { carry, finish, monday, open_scrambled, sit_out_the_party, turn_around }
 
 with test_tabs
 
@@ -37,6 +37,14 @@ test "every grocery is drawn inside its own spot, and no two spots overlap" {
       expect encloses(box, picture) and picture.height > box.height / 3.0
     }
   }
+}
+
+test "something that has turned around looks it" {
+  tab = open_tab(monday)
+  leaves = css(".piece[data-spot='8'] .grocery path:first-child")
+  before = tab.bounding_box(leaves)
+  sit_out_the_party(tab)
+  expect tab.bounding_box(leaves).x > before.x + before.width / 2.0
 }
 
 test "the biggest party can be undone on a phone, in the moves that the page states" {
