@@ -46,6 +46,7 @@ pub fn Kitchen.allows(self, move: Move) -> Bool {
 pub fn Kitchen.after(self, move: Move) -> Kitchen? {
   claim (result is not none) == @allows(move)
   claim if result is some(next) { has_same_items(next, self) }
+  claim if result is some(next) { is_one_move(self, move, next) }
 
   if not @allows(move) { return none }
   var spots = copy @spots
@@ -59,8 +60,12 @@ pub fn Kitchen.after(self, move: Move) -> Kitchen? {
 
 // This kitchen, and then the one after each of the moves.
 pub fn Kitchen.through(self, moves: [Move]) -> List<Kitchen> {
+  claim result.size == moves.size + 1
+  claim every i, stage in result { played(self, moves[..i]) == stage }
+
   var stages: List<Kitchen> = [self]
   for i, move in moves {
+    proof one_more_move(self, moves[..i], move)
     stages.push(stages[i].after(move) else panic("the move isn't allowed"))
   }
 
@@ -78,6 +83,24 @@ pub proof fn every_move_can_be_undone(kitchen: Kitchen, move: Move) {
   claim if kitchen.after(move) is some(next) { next.after(move.opposite()) == kitchen }
 }
 
+// A carry takes one item to a spot that was empty, and a turn flips one lopsided item where it
+// stands. Nothing else changes.
+pub spec fn is_one_move(before: Kitchen, move: Move, after: Kitchen) -> Bool {
+  after.spots.size == before.spots.size and match move {
+    :carry(from, to) => before.at(from) is not none
+      and before.at(to) is none
+      and after.at(from) is none
+      and after.at(to) == before.at(from)
+      and every spot: Int {
+        spot == from or spot == to or after.at(spot) == before.at(spot)
+      }
+    :turn(turned) => before.at(turned) is some(item)
+      and item.kind.is_lopsided
+      and after.at(turned) == Item { ..item, is_turned: not item.is_turned }
+      and every spot: Int { spot == turned or after.at(spot) == before.at(spot) }
+  }
+}
+
 spec fn identity(held: Item?) -> (Int, Kind)? { held.map(item => (item.id, item.kind)) }
 
 // Nothing has appeared, vanished or become something else.
@@ -89,4 +112,15 @@ pub spec fn has_same_items(a: Kitchen, b: Kitchen) -> Bool {
 pub spec fn played(kitchen: Kitchen, moves: [Move]) -> Kitchen? {
   first = moves.first() else return kitchen
   played(try kitchen.after(first), moves[1..])
+}
+
+pub proof fn one_more_move(start: Kitchen, moves: [Move], last: Move) {
+  claim played(start, moves + [last]) == match played(start, moves) {
+    some(kitchen) => kitchen.after(last)
+    none => none
+  }
+
+  if moves.first() is some(first) and start.after(first) is some(next) {
+    one_more_move(next, moves[1..], last)
+  }
 }

@@ -11,6 +11,13 @@ test "two items trade places in three moves, by way of the counter" {
   expect kitchen == Kitchen([jam, milk])
 }
 
+test "the counter holds three things, and a fourth has nowhere to go" {
+  items = List.filled_by(4, id => Item { id, kind: :jam })
+  crowded = Kitchen(items).through([:carry(0, 4), :carry(1, 5), :carry(2, 6)])[3]
+  expect crowded.spots == [none, none, none, items[3], items[0], items[1], items[2]]
+  expect crowded.after(:carry(3, 7)) is none
+}
+
 test "an item can only be carried to an empty spot that exists" {
   kitchen = Kitchen([milk, jam])
   for move in [Move.carry(0, 1), :carry(0, 0), :carry(2, 3), :carry(0, 5), :carry(-1, 2)] {

@@ -57,11 +57,16 @@ fn Trail.go_round(edit self, spots: [Int]) {
 
 pub type Party { trail: Trail, pub readonly acts: List<Act> }
   claim @trail.start.is_tidy() and @trail.now.is_tidy()
+  // The fridge cam's last frame is what the player found.
+  claim (@acts.last()?.outcome else @trail.start) == @trail.now
+  claim every act in @acts {
+    every spot in act.dance.spots { 0 <= spot < @trail.start.fridge_size() }
+  }
 
 // A party at which nobody has danced yet.
 pub fn Party.new(original: Kitchen) -> Party {
   require original.is_tidy()
-  claim result.original() == original
+  claim result.original() == original and result.acts.is_empty()
 
   Party { trail: Trail { start: original, now: original, way_back: [] }, acts: [] }
 }
@@ -69,6 +74,7 @@ pub fn Party.new(original: Kitchen) -> Party {
 pub fn Party.dance(edit self, dance: Dance) {
   require every spot in dance.spots { 0 <= spot < @scrambled().fridge_size() }
   claim @original() == old @original()
+  claim @acts == old @acts + [Act { dance, outcome: @scrambled() }]
 
   if dance.step == :pirouette {
     @trail.walk(:turn(dance.spots[0]))
