@@ -37,6 +37,12 @@ pub fn Ticket.parse(code: Str) -> Ticket? {
   Ticket { night: try Night.from_name(night), seed: try u32.of(try seed.to_int()) }
 }
 
+// A link opens the party that was shared, and the record never takes one party for another.
+pub proof fn a_code_names_one_ticket(ticket: Ticket, other: Ticket) {
+  claim Ticket.parse(ticket.code()) == ticket
+  claim if other.code() == ticket.code() { other == ticket }
+}
+
 pub fn Ticket.party(self) -> Party {
   var rng = random.stream(@seed, Int(@night))
   loop {

@@ -5,6 +5,22 @@ expect Night.all.map(night => Ticket { night, seed: 1 }.party().par()) == [7, 8,
 
 test "a ticket's code reads back" (ticket: Ticket) { expect Ticket.parse(ticket.code()) == ticket }
 
+// Links have been shared and parties recorded, so a ticket has to go on meaning what it did.
+test "a ticket deals the party that it always has" {
+  party = Ticket { night: :sunday, seed: 1 }.party()
+  expect party.scrambled().spots
+      .filter_map(held => held?.kind.name)
+      .chunks(8)
+      .map(it => it.join(" "))
+    == [
+      "lemonade beets soy jam noodles fish flan cake",
+      "melon eggplant melon carrot yogurt cheese milk butter",
+      "water soy mayo ketchup soda honey olives juice",
+    ]
+  expect party.acts.map(act => act.dance.spots)
+    == [[5], [14], [12, 8, 13, 9, 15, 11, 14, 10], [22, 0], [21, 2, 16], [19, 18]]
+}
+
 test "a damaged code is refused" {
   for code in ["", "monday", "monday-", "someday-4", "monday--4", "monday-4294967296", "monday-x"] {
     expect Ticket.parse(code) is none

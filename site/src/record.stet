@@ -2,7 +2,7 @@
 import json { Json }
 import ./attempt { Stars }
 import ./nights { Night, Ticket }
-import ./recall { Recall }
+import ./recall { Recall, Tally }
 
 // `best` is by each night's name, and `played` has the code of every party that's been counted.
 pub data Record {
@@ -19,8 +19,15 @@ pub fn Record.stars_on(self, night: Night) -> Stars { @best.get(night.name) else
 pub fn Record.add(edit self, ticket: Ticket, stars: Stars, recall: Recall) -> Bool {
   claim result == not old @played.has(ticket.code())
   claim @played.has(ticket.code())
-  claim if result { @stars_on(ticket.night) >= stars } else { identical(self, old self) }
+  claim if not result { identical(self, old self) }
+  claim if result { @has_counted(old self, ticket, stars, recall) }
+
+  // No star is lost, and none is given that wasn't earned on that night.
   claim every night: Night { @stars_on(night) >= old @stars_on(night) }
+  claim every night: Night {
+    @stars_on(night) == old @stars_on(night)
+      or (night == ticket.night and @stars_on(night) == stars)
+  }
 
   if @played.has(ticket.code()) { return false }
   @played.push(ticket.code())
@@ -29,7 +36,31 @@ pub fn Record.add(edit self, ticket: Ticket, stars: Stars, recall: Recall) -> Bo
   true
 }
 
+// This is the record `before`, with one more party counted and nothing else changed.
+pub spec fn Record.has_counted(
+  self,
+  before: Record,
+  ticket: Ticket,
+  stars: Stars,
+  recall: Recall,
+) -> Bool {
+  @played == before.played + [ticket.code()]
+    and @stars_on(ticket.night) == max(before.stars_on(ticket.night), stars)
+    and (every night: Night {
+      night == ticket.night or @stars_on(night) == before.stars_on(night)
+    })
+    and is_sum(@recall.places, before.recall.places, recall.places)
+    and is_sum(@recall.groups, before.recall.groups, recall.groups)
+    and is_sum(@recall.facings, before.recall.facings, recall.facings)
+}
+
+spec fn is_sum(sum: Tally, a: Tally, b: Tally) -> Bool {
+  sum.caught == a.caught + b.caught and sum.total == a.total + b.total
+}
+
 // Where a new visit starts: the first night that has no stars, or else the first of the weakest.
 pub fn Record.next_night(self) -> Night {
+  claim every night: Night { @stars_on(result) <= @stars_on(night) }
+
   Night.all.min_by(night => @stars_on(night)) else panic("a week has nights")
 }

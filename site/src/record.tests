@@ -1,5 +1,3 @@
-import ./recall { Tally }
-
 test "a visit starts on the first of the nights with the fewest stars" {
   var record = Record {}
   expect record.next_night() == :monday
