@@ -31,16 +31,23 @@ fn looks_right(held: Item?, wanted: Item?) -> Bool {
 // How many spots don't look as they did.
 pub fn count_mistakes(kitchen: Kitchen, original: Kitchen) -> Int {
   claim result >= 0 and (result == 0) == is_restored(kitchen, original)
+  claim result == mess(kitchen, original)
 
   original.all_spots().count(spot => not looks_right(kitchen.at(spot), original.at(spot)))
 }
 
-// Every spot has the kind of thing that it had, facing the way that it did.
-spec fn is_restored(kitchen: Kitchen, original: Kitchen) -> Bool {
-  every spot in 0..original.spots.size {
-    kitchen.at(spot)?.kind == original.at(spot)?.kind
-      and kitchen.at(spot)?.is_turned == original.at(spot)?.is_turned
-  }
+// The spot has the kind of thing that it had, facing the way that it did.
+pub spec fn is_right(kitchen: Kitchen, original: Kitchen, spot: Int) -> Bool {
+  kitchen.at(spot)?.kind == original.at(spot)?.kind
+    and kitchen.at(spot)?.is_turned == original.at(spot)?.is_turned
+}
+
+pub spec fn is_restored(kitchen: Kitchen, original: Kitchen) -> Bool {
+  every spot in 0..original.spots.size { is_right(kitchen, original, spot) }
+}
+
+spec fn mess(kitchen: Kitchen, original: Kitchen) -> Int {
+  range_list(0, original.spots.size).count(spot => not is_right(kitchen, original, spot))
 }
 
 pub type Stars = Int where 0 <= it <= 3
@@ -49,6 +56,8 @@ pub type Stars = Int where 0 <= it <= 3
 pub fn stars_for(party: Party, kitchen: Kitchen, moves: Int) -> Stars {
   claim (result >= 2) == is_restored(kitchen, party.original())
   claim (result == 3) == (is_restored(kitchen, party.original()) and moves <= party.par())
+  claim (result >= 1)
+    == (2 * mess(kitchen, party.original()) <= mess(party.scrambled(), party.original()))
 
   mistakes = count_mistakes(kitchen, party.original())
   if mistakes == 0 {
@@ -66,6 +75,22 @@ pub proof fn three_stars_can_always_be_won(party: Party) {
 pub proof fn doing_nothing_earns_nothing(party: Party) {
   require not is_restored(party.scrambled(), party.original())
   claim stars_for(party, party.scrambled(), 0) == 0
+}
+
+// Getting more spots right, or taking fewer moves, never costs a star.
+pub proof fn doing_better_never_earns_less(
+  party: Party,
+  worse: Kitchen,
+  better: Kitchen,
+  more: Int,
+  fewer: Int,
+) {
+  require fewer <= more
+  require every spot in 0..party.original().spots.size {
+    if is_right(worse, party.original(), spot) { is_right(better, party.original(), spot) }
+  }
+
+  claim stars_for(party, better, fewer) >= stars_for(party, worse, more)
 }
 
 // The two kitchens are the same, but that the identical items at `a` and `b` have traded places.

@@ -1,4 +1,5 @@
 import ./examples { attempt_with, example_party }
+import ./party { Dance }
 
 fn stars(attempt: Attempt) -> Int { stars_for(example_party(), attempt.kitchen, attempt.moves) }
 
@@ -18,6 +19,13 @@ test "one star takes clearing half of the mess" {
   expect stars(attempt_with([(3, 4)])) == 0              // Three are.
   expect stars(attempt_with([(3, 4), (7, 9)])) == 1      // Only the milk is wrong.
   expect stars(attempt_with([(3, 4), (7, 9), (5, 8), (10, 11)], turns: [0])) == 0
+}
+
+test "clearing exactly half of the mess is enough for a star" {
+  var party = Party(example_party().original())
+  party.dance(Dance { step: :tango, spots: [3, 4] })
+  party.dance(Dance { step: :tango, spots: [6, 7] })
+  expect stars_for(party, party.acts[0].outcome, 3) == 1
 }
 
 test "a move that's refused isn't counted" {
