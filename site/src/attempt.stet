@@ -1,6 +1,6 @@
 // The player's try at putting a fridge back, and the stars that it earns.
 import ./groceries { Item }
-import ./kitchen { Kitchen, Move, has_same_items, played }
+import ./kitchen { Kitchen, Move, are_twins_traded, has_same_items, played }
 import ./party { Party }
 
 pub type Attempt { start: Kitchen, pub readonly kitchen: Kitchen, pub readonly moves: Int }
@@ -93,7 +93,6 @@ pub proof fn doing_better_never_earns_less(
   claim stars_for(party, better, fewer) >= stars_for(party, worse, more)
 }
 
-// The two kitchens are the same, but that the identical items at `a` and `b` have traded places.
 pub proof fn twins_trade_freely(
   party: Party,
   kitchen: Kitchen,
@@ -102,14 +101,6 @@ pub proof fn twins_trade_freely(
   b: Int,
   moves: Int,
 ) {
-  require kitchen.at(a) is some(one)
-    and kitchen.at(b) is some(other)
-    and one.kind == other.kind
-    and one.is_turned == other.is_turned
-  require traded.at(a) == kitchen.at(b) and traded.at(b) == kitchen.at(a)
-  require every spot: Int {
-    spot == a or spot == b or traded.at(spot) == kitchen.at(spot)
-  }
-
+  require are_twins_traded(kitchen, traded, a, b)
   claim stars_for(party, traded, moves) == stars_for(party, kitchen, moves)
 }

@@ -108,6 +108,19 @@ pub spec fn has_same_items(a: Kitchen, b: Kitchen) -> Bool {
   is_permutation(a.spots.map(identity), b.spots.map(identity))
 }
 
+// The two kitchens are the same, but that the identical items at `a` and `b` have traded places.
+pub spec fn are_twins_traded(kitchen: Kitchen, traded: Kitchen, a: Int, b: Int) -> Bool {
+  kitchen.at(a) is some(one)
+    and kitchen.at(b) is some(other)
+    and one.kind == other.kind
+    and one.is_turned == other.is_turned
+    and traded.at(a) == other
+    and traded.at(b) == one
+    and every spot: Int {
+      spot == a or spot == b or traded.at(spot) == kitchen.at(spot)
+    }
+}
+
 // The kitchen after all of the moves, or none if one of them isn't allowed.
 pub spec fn played(kitchen: Kitchen, moves: [Move]) -> Kitchen? {
   first = moves.first() else return kitchen

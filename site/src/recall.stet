@@ -4,7 +4,8 @@
 // One that keeps them can only be undone by remembering places. So the two are counted apart.
 import json { Json }
 import ./fridges { Fridge }
-import ./kitchen { Kitchen }
+import ./groceries { Item }
+import ./kitchen { Kitchen, are_twins_traded }
 import ./party { Dance, Effect, Party }
 
 pub data Tally { caught: Size = 0, total: Size = 0 } where caught <= total
@@ -66,7 +67,8 @@ pub fn Review.count(self, mark: Mark) -> Int {
 pub fn Review.outcome(self, dance: Dance) -> Outcome {
   dancers = dance.spots.filter_map(spot => @party.original().at(spot))
   if dance.step == :pirouette {
-    faces_right = dancers.all(dancer => @answer.spots.has(dancer))
+    faces_right =
+      dancers.all(dancer => @lookalikes(@answer, dancer) >= @lookalikes(@party.original(), dancer))
     return if faces_right { :undone } else { :missed }
   }
 
@@ -75,6 +77,11 @@ pub fn Review.outcome(self, dance: Dance) -> Outcome {
   strays = @fridge.all_spots().filter(spot => @mark(spot) == :astray)
   is_together = strays.all(spot => dancers.all(dancer => @answer.at(spot)?.kind != dancer.kind))
   if dance.step.effect == :breaks_groups and is_together { :regrouped } else { :missed }
+}
+
+// How many things in the fridge are of this item's kind, and face its way.
+fn Review.lookalikes(self, kitchen: Kitchen, item: Item) -> Int {
+  @fridge.all_spots().count(spot => kitchen.at(spot) is some(other) and other.looks_like(item))
 }
 
 fn Review.tally(self, effect: Effect) -> Tally {
@@ -90,4 +97,46 @@ pub fn Review.recall(self) -> Recall {
 pub fn Review.false_alarms(self) -> Int {
   untouched = Review { ..self, answer: @party.scrambled() }
   @fridge.all_spots().count(spot => untouched.mark(spot) == :exact and @mark(spot) != :exact)
+}
+
+pub proof fn twins_are_judged_alike(review: Review, traded: Kitchen, a: Int, b: Int) {
+  require are_twins_traded(review.answer, traded, a, b)
+
+  spec other = Review { ..review, answer: traded }
+  claim every spot in 0..review.fridge.size() { other.mark(spot) == review.mark(spot) }
+  claim every mark: Mark { other.count(mark) == review.count(mark) }
+  claim other.false_alarms() == review.false_alarms()
+  claim every act in review.party.acts { other.outcome(act.dance) == review.outcome(act.dance) }
+  claim other.recall() == review.recall()
+  claim other.recall().reading() == review.recall().reading()
+
+  prove every act in review.party.acts {
+    other.outcome(act.dance) == review.outcome(act.dance)
+  } by {
+    twins_have_one_outcome(review, traded, a, b, act.dance)
+  }
+}
+
+proof fn twins_have_one_outcome(review: Review, traded: Kitchen, a: Int, b: Int, dance: Dance) {
+  require are_twins_traded(review.answer, traded, a, b)
+
+  spec other = Review { ..review, answer: traded }
+  claim other.outcome(dance) == review.outcome(dance)
+
+  prove every spot: Int { traded.at(spot)?.kind == review.answer.at(spot)?.kind }
+  prove every spot: Int {
+    traded.at(spot)?.is_turned == review.answer.at(spot)?.is_turned
+  }
+
+  prove every item: Item {
+    other.lookalikes(traded, item) == review.lookalikes(review.answer, item)
+  }
+
+  prove every spot in 0..review.party.original().spots.size {
+    other.mark(spot) == review.mark(spot)
+  }
+
+  prove every spot: Int { other.mark(spot) == review.mark(spot) }
+  prove review.fridge.all_spots().filter(spot => other.mark(spot) == :astray)
+    == review.fridge.all_spots().filter(spot => review.mark(spot) == :astray)
 }

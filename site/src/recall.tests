@@ -1,4 +1,6 @@
 import ./examples { attempt_with, example_party }
+import ./groceries { Kind }
+import ./kitchen { Move }
 import ./nights { Ticket }
 
 fn review_of(swaps: [(Int, Int)], turns: [Int] = []) -> Review {
@@ -45,6 +47,31 @@ test "a whole group on the wrong shelf is still together" {
 
 test "milk that faces the right way counts, even in the wrong spot" {
   expect outcomes(review_of([(0, 5)], turns: [0]))[0] == :undone
+}
+
+// No fridge is stocked with lopsided twins today, but the judging mustn't depend on that.
+test "when one of two milks has turned, it's how they look that counts, and not which is which" {
+  kinds: List<Kind> = [
+    :milk, :milk, :butter,
+    :jam, :honey, :olives,
+    :carrot, :apple, :melon,
+    :ketchup, :mustard, :mayo,
+  ]
+  is_second_turned = each(false, true)
+  var party = Party(Kitchen(List.filled_by(kinds.size, id => Item {
+    id,
+    kind: kinds[id],
+    is_turned: id == 1 and is_second_turned,
+  })))
+
+  party.dance(Dance { step: :pirouette, spots: [0] })
+  expect outcomes(Review { fridge: :compact, party, answer: party.scrambled() }) == [:missed]
+
+  // She swaps the milks, and then turns them until the shelf looks as it did.
+  swap: List<Move> = [:carry(0, 12), :carry(1, 0), :carry(12, 1)]
+  moves = swap + [:turn(if is_second_turned { 0 } else { 1 })]
+  review = Review { fridge: :compact, party, answer: party.scrambled().through(moves)[4] }
+  expect review.count(:exact) == 12 and outcomes(review) == [:undone]
 }
 
 test "the original undoes every dance, and the scramble undoes none" (ticket: Ticket) {
