@@ -3,6 +3,7 @@
 // A dance that breaks the groups can be undone by anyone who knows that the sauces belong together.
 // One that keeps them can only be undone by remembering places. So the two are counted apart.
 import json { Json }
+import ./attempt { is_right }
 import ./fridges { Fridge }
 import ./groceries { Item }
 import ./kitchen { Kitchen, are_twins_traded }
@@ -31,6 +32,9 @@ pub fn Recall.plus(self, other: Recall) -> Recall {
 pub type Reading = places_and_groups | groups_only | places_only | neither
 
 pub fn Recall.reading(self) -> Reading {
+  claim (result is :places_and_groups | :places_only) == (2 * @places.caught > @places.total)
+  claim (result is :places_and_groups | :groups_only) == (2 * @groups.caught > @groups.total)
+
   match (@places.is_mostly_caught(), @groups.is_mostly_caught()) {
     (true, true) => :places_and_groups
     (false, true) => :groups_only
@@ -49,6 +53,13 @@ pub data Review { fridge: Fridge, party: Party, answer: Kitchen }
 
 // The mark for whatever the player left at this spot of the fridge.
 pub fn Review.mark(self, spot: Int) -> Mark {
+  claim if @party.original().at(spot) is not none {
+    (result == :exact) == is_right(@answer, @party.original(), spot)
+  }
+
+  claim (result is :exact | :backward) == @has_right_kind(spot)
+  claim if 0 <= spot < @fridge.size() { (result != :astray) == @is_with_its_group(spot) }
+
   item = @answer.at(spot) else return :astray
   wanted = @party.original().at(spot) else return :astray
   if item.looks_like(wanted) { return :exact }
@@ -60,11 +71,31 @@ pub fn Review.mark(self, spot: Int) -> Mark {
   if item.kind.group == wanted.kind.group or has_moved_as_one { :nearby } else { :astray }
 }
 
+spec fn Review.has_right_kind(self, spot: Int) -> Bool {
+  @answer.at(spot) is some(item) and @party.original().at(spot)?.kind == item.kind
+}
+
+// What's at this spot is where its group used to be, or in a zone that has only its group.
+spec fn Review.is_with_its_group(self, spot: Int) -> Bool {
+  @answer.at(spot) is some(item)
+    and @party.original().at(spot) is some(wanted)
+    and (item.kind.group == wanted.kind.group or every other in 0..@fridge.size() {
+      other / @fridge.per_shelf != spot / @fridge.per_shelf
+        or @answer.at(other)?.kind.group == item.kind.group
+    })
+}
+
 pub fn Review.count(self, mark: Mark) -> Int {
+  claim result == range_list(0, @fridge.size()).count(spot => @mark(spot) == mark)
+
   @fridge.all_spots().count(spot => @mark(spot) == mark)
 }
 
 pub fn Review.outcome(self, dance: Dance) -> Outcome {
+  claim (result != :missed) == @has_caught(dance)
+  claim (result == :regrouped)
+    == (dance.step.effect == :breaks_groups and @has_caught(dance) and not @is_in_place(dance))
+
   dancers = dance.spots.filter_map(spot => @party.original().at(spot))
   if dance.step == :pirouette {
     faces_right =
@@ -79,17 +110,64 @@ pub fn Review.outcome(self, dance: Dance) -> Outcome {
   if dance.step.effect == :breaks_groups and is_together { :regrouped } else { :missed }
 }
 
+pub spec fn Review.has_caught(self, dance: Dance) -> Bool {
+  match dance.step.effect {
+    :keeps_groups => @is_in_place(dance)
+    :breaks_groups => @is_in_place(dance) or @is_regrouped(dance)
+    :turns => every spot in dance.spots {
+      if @party.original().at(spot) is some(dancer) {
+        @facing_like(@answer, dancer) >= @facing_like(@party.original(), dancer)
+      }
+    }
+  }
+}
+
+spec fn Review.is_in_place(self, dance: Dance) -> Bool {
+  every spot in dance.spots { @has_right_kind(spot) }
+}
+
+// Each dancer, and any twin that it has, is with its group.
+spec fn Review.is_regrouped(self, dance: Dance) -> Bool {
+  every spot in 0..@fridge.size() {
+    every home in dance.spots {
+      if @party.original().at(home) is some(dancer) and @answer.at(spot)?.kind == dancer.kind {
+        @is_with_its_group(spot)
+      }
+    }
+  }
+}
+
+spec fn Review.facing_like(self, kitchen: Kitchen, item: Item) -> Int {
+  range_list(0, @fridge.size()).count(
+    spot => kitchen.at(spot)?.kind == item.kind and kitchen.at(spot)?.is_turned == item.is_turned
+  )
+}
+
 // How many things in the fridge are of this item's kind, and face its way.
 fn Review.lookalikes(self, kitchen: Kitchen, item: Item) -> Int {
+  claim result == @facing_like(kitchen, item)
+
   @fridge.all_spots().count(spot => kitchen.at(spot) is some(other) and other.looks_like(item))
 }
 
 fn Review.tally(self, effect: Effect) -> Tally {
+  claim @is_tally_of(effect, result)
+
   acts = @party.acts.filter(act => act.dance.step.effect == effect)
   Tally { caught: acts.count(act => @outcome(act.dance) != :missed), total: acts.size }
 }
 
+spec fn Review.is_tally_of(self, effect: Effect, tally: Tally) -> Bool {
+  tally.total == @party.acts.count(act => act.dance.step.effect == effect)
+    and tally.caught
+      == @party.acts.count(act => act.dance.step.effect == effect and @has_caught(act.dance))
+}
+
 pub fn Review.recall(self) -> Recall {
+  claim @is_tally_of(:keeps_groups, result.places)
+  claim @is_tally_of(:breaks_groups, result.groups)
+  claim @is_tally_of(:turns, result.facings)
+
   Recall { places: @tally(:keeps_groups), groups: @tally(:breaks_groups), facings: @tally(:turns) }
 }
 
