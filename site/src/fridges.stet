@@ -34,11 +34,17 @@ pub fn Fridge.spots_in(self, zone: Int) -> List<Int> {
 
 // Fills every spot, with one group to a zone. One or two of the groups have a pair of twins.
 pub fn Fridge.stock(self, edit rng: Rng) -> Kitchen {
+  claim result.fridge_size() == @size() and result.is_tidy()
+
   groups = @choose_groups(edit rng)
   with_twins = rng.sample(groups, @shelves - 2)
   var items = List<Item>()
-  for group in groups {
-    for kind in choose_kinds(group, @per_shelf, with_twins.has(group), edit rng) {
+  for zone, group in groups {
+    invariant items.size == zone * @per_shelf
+
+    for column, kind in choose_kinds(group, @per_shelf, with_twins.has(group), edit rng) {
+      invariant items.size == zone * @per_shelf + column
+
       items.push(Item { id: items.size, kind, is_turned: kind.is_lopsided and rng.chance(0.5) })
     }
   }
@@ -48,6 +54,8 @@ pub fn Fridge.stock(self, edit rng: Rng) -> Kitchen {
 
 // The sauces live in the door, with the drinks if there's room, and there's always a dairy shelf.
 fn Fridge.choose_groups(self, edit rng: Rng) -> List<Group> {
+  claim result.size * @per_shelf == @size()
+
   in_door = [Group.sauces, :drinks][..@zone_count() - @shelves].list()
   others = Group.all.filter(group => group != :dairy and not in_door.has(group))
   var on_shelves = rng.sample(others, @shelves - 1) + [:dairy]
@@ -57,6 +65,9 @@ fn Fridge.choose_groups(self, edit rng: Rng) -> List<Group> {
 
 // Twins are never lopsided, so that it can't matter which of the two goes where.
 fn choose_kinds(group: Group, count: Int, has_twins: Bool, edit rng: Rng) -> List<Kind> {
+  proved require 3 <= count <= 4
+  claim result.size == count
+
   all = group.kinds()
   var kinds: List<Kind> = [all[0]]
   if has_twins {

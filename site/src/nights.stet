@@ -44,6 +44,9 @@ pub proof fn a_code_names_one_ticket(ticket: Ticket, other: Ticket) {
 }
 
 pub fn Ticket.party(self) -> Party {
+  claim result.original().fridge_size() == @night.fridge.size()
+  claim result.tries_both_memories()
+
   var rng = random.stream(@seed, Int(@night))
   loop {
     if throw_party(@night, edit rng) is some(party) { return party }
@@ -52,8 +55,15 @@ pub fn Ticket.party(self) -> Party {
 
 // Returns none if the earlier dances happen to leave too few dancers for a later one.
 fn throw_party(night: Night, edit rng: Rng) -> Party? {
+  claim if result is some(thrown) {
+    thrown.original().fridge_size() == night.fridge.size()
+      and thrown.acts.map(act => act.dance.step) == program(night)
+  }
+
   var party = Party(night.fridge.stock(edit rng))
-  for step in program(night) {
+  for done, step in program(night) {
+    invariant party.acts.map(act => act.dance.step) == program(night)[..done]
+
     spots = try choose_spots(step, night.fridge, party, edit rng)
 
     // allow(slow-guard): A dance has eight spots at most.

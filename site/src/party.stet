@@ -92,6 +92,12 @@ pub fn Party.way_back(self) -> read List<Move> { @trail.way_back }
 // The number of moves that the player is told is enough.
 pub fn Party.par(self) -> Int { @trail.way_back.size }
 
+// It has a dance that keeps the groups and one that breaks them, so the verdict has both to go on.
+pub spec fn Party.tries_both_memories(self) -> Bool {
+  @acts.any(act => act.dance.step.effect == :keeps_groups)
+    and @acts.any(act => act.dance.step.effect == :breaks_groups)
+}
+
 pub proof fn every_party_is_fair(party: Party) {
   claim has_same_items(party.scrambled(), party.original())
   claim party.original().is_tidy() and party.scrambled().is_tidy()

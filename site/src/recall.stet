@@ -2,8 +2,10 @@
 //
 // A dance that breaks the groups can be undone by anyone who knows that the sauces belong together.
 // One that keeps them can only be undone by remembering places. So the two are counted apart.
+part proofs/recall
+
 import json { Json }
-import ./attempt { is_right }
+import ./attempt { is_restored, is_right, stars_for }
 import ./fridges { Fridge }
 import ./groceries { Item }
 import ./kitchen { Kitchen, are_twins_traded }
@@ -173,48 +175,13 @@ pub fn Review.recall(self) -> Recall {
 
 // How many spots were right when the door opened, and are wrong now.
 pub fn Review.false_alarms(self) -> Int {
+  claim if @is_complete() {
+    result == range_list(0, @fridge.size()).count(
+      spot => is_right(@party.scrambled(), @party.original(), spot)
+        and not is_right(@answer, @party.original(), spot)
+    )
+  }
+
   untouched = Review { ..self, answer: @party.scrambled() }
   @fridge.all_spots().count(spot => untouched.mark(spot) == :exact and @mark(spot) != :exact)
-}
-
-pub proof fn twins_are_judged_alike(review: Review, traded: Kitchen, a: Int, b: Int) {
-  require are_twins_traded(review.answer, traded, a, b)
-
-  spec other = Review { ..review, answer: traded }
-  claim every spot in 0..review.fridge.size() { other.mark(spot) == review.mark(spot) }
-  claim every mark: Mark { other.count(mark) == review.count(mark) }
-  claim other.false_alarms() == review.false_alarms()
-  claim every act in review.party.acts { other.outcome(act.dance) == review.outcome(act.dance) }
-  claim other.recall() == review.recall()
-  claim other.recall().reading() == review.recall().reading()
-
-  prove every act in review.party.acts {
-    other.outcome(act.dance) == review.outcome(act.dance)
-  } by {
-    twins_have_one_outcome(review, traded, a, b, act.dance)
-  }
-}
-
-proof fn twins_have_one_outcome(review: Review, traded: Kitchen, a: Int, b: Int, dance: Dance) {
-  require are_twins_traded(review.answer, traded, a, b)
-
-  spec other = Review { ..review, answer: traded }
-  claim other.outcome(dance) == review.outcome(dance)
-
-  prove every spot: Int { traded.at(spot)?.kind == review.answer.at(spot)?.kind }
-  prove every spot: Int {
-    traded.at(spot)?.is_turned == review.answer.at(spot)?.is_turned
-  }
-
-  prove every item: Item {
-    other.lookalikes(traded, item) == review.lookalikes(review.answer, item)
-  }
-
-  prove every spot in 0..review.party.original().spots.size {
-    other.mark(spot) == review.mark(spot)
-  }
-
-  prove every spot: Int { other.mark(spot) == review.mark(spot) }
-  prove review.fridge.all_spots().filter(spot => other.mark(spot) == :astray)
-    == review.fridge.all_spots().filter(spot => review.mark(spot) == :astray)
 }

@@ -1,0 +1,101 @@
+// What would be unfair to the player, and never happens, whatever the rules of marking are.
+part of recall
+
+// The party was in this fridge, and she has put everything back into it.
+pub spec fn Review.is_complete(self) -> Bool {
+  @party.original().fridge_size() == @fridge.size()
+    and @answer.fridge_size() == @fridge.size()
+    and @answer.is_tidy()
+}
+
+// The score's "12 of 12 exactly right" agrees with the stars, and the legend leaves nothing out.
+pub proof fn marks_agree_with_stars(review: Review, moves: Int) {
+  require review.is_complete()
+  claim (review.count(:exact) == review.fridge.size())
+    == (stars_for(review.party, review.answer, moves) >= 2)
+  claim review.count(:exact)
+      + review.count(:backward)
+      + review.count(:nearby)
+      + review.count(:astray)
+    == review.fridge.size()
+}
+
+pub proof fn an_exact_fridge_is_never_faulted(review: Review) {
+  require review.is_complete() and is_restored(review.answer, review.party.original())
+  claim every act in review.party.acts { review.outcome(act.dance) == :undone }
+  claim review.false_alarms() == 0
+  claim if review.party.tries_both_memories() { review.recall().reading() == :places_and_groups }
+}
+
+// Keeping each group together is enough for "groups", whatever the order and whatever the shelf.
+pub proof fn whole_groups_are_always_credited(review: Review) {
+  require review.is_complete()
+  require every a in 0..review.fridge.size() {
+    every b in 0..review.fridge.size() {
+      if review.fridge.zone_of(a) == review.fridge.zone_of(b) {
+        review.answer.at(a)?.kind.group == review.answer.at(b)?.kind.group
+      }
+    }
+  }
+
+  claim review.count(:astray) == 0
+  claim review.recall().groups.caught == review.recall().groups.total
+  claim if review.party.tries_both_memories() {
+    review.recall().reading() is :places_and_groups | :groups_only
+  }
+}
+
+// But it's never enough for "places", which takes undoing a dance that left the groups whole.
+pub proof fn places_are_never_credited_for_groups(review: Review) {
+  require every act in review.party.acts {
+    if act.dance.step.effect == :keeps_groups {
+      any spot in act.dance.spots {
+        review.answer.at(spot)?.kind != review.party.original().at(spot)?.kind
+      }
+    }
+  }
+
+  claim review.recall().reading() is :groups_only | :neither
+}
+
+pub proof fn twins_are_judged_alike(review: Review, traded: Kitchen, a: Int, b: Int) {
+  require are_twins_traded(review.answer, traded, a, b)
+
+  spec other = Review { ..review, answer: traded }
+  claim every spot in 0..review.fridge.size() { other.mark(spot) == review.mark(spot) }
+  claim every mark: Mark { other.count(mark) == review.count(mark) }
+  claim other.false_alarms() == review.false_alarms()
+  claim every act in review.party.acts { other.outcome(act.dance) == review.outcome(act.dance) }
+  claim other.recall() == review.recall()
+  claim other.recall().reading() == review.recall().reading()
+
+  prove every act in review.party.acts {
+    other.outcome(act.dance) == review.outcome(act.dance)
+  } by {
+    twins_have_one_outcome(review, traded, a, b, act.dance)
+  }
+}
+
+proof fn twins_have_one_outcome(review: Review, traded: Kitchen, a: Int, b: Int, dance: Dance) {
+  require are_twins_traded(review.answer, traded, a, b)
+
+  spec other = Review { ..review, answer: traded }
+  claim other.outcome(dance) == review.outcome(dance)
+
+  prove every spot: Int { traded.at(spot)?.kind == review.answer.at(spot)?.kind }
+  prove every spot: Int {
+    traded.at(spot)?.is_turned == review.answer.at(spot)?.is_turned
+  }
+
+  prove every item: Item {
+    other.lookalikes(traded, item) == review.lookalikes(review.answer, item)
+  }
+
+  prove every spot in 0..review.party.original().spots.size {
+    other.mark(spot) == review.mark(spot)
+  }
+
+  prove every spot: Int { other.mark(spot) == review.mark(spot) }
+  prove review.fridge.all_spots().filter(spot => other.mark(spot) == :astray)
+    == review.fridge.all_spots().filter(spot => review.mark(spot) == :astray)
+}
