@@ -54,7 +54,8 @@ It's all in site/src.
 | The picture | `scene`, `appliance`, `festivities`, `spots`, `art/` |
 | The rest of the page | `app`, `panel`, `results`, `films`, `memory`, `stars`, `week`, `extras` |
 
-It uses Stet's look, icons, dialog, tabs, toasts, tooltips, shortcuts, extra/undo, and the dragging helper of extra/sortable. It leaves these parts:
+It uses Stet's look, icons, dialog, tabs, toasts, tooltips, shortcuts, and the dragging helper of extra/sortable. It leaves these parts:
 
 - extra/sortable's lists, which close up round a drop, where a fridge has fixed spots and gaps.
+- extra/undo, whose history is private, so that no claim can say what's in it. An attempt keeps its own list of moves instead.
 - extra/data_table, since the three tally bars have nothing to sort or filter.

@@ -3,24 +3,49 @@ import ./groceries { Item }
 import ./kitchen { Kitchen, Move, are_twins_traded, has_same_items, played }
 import ./party { Party }
 
-pub type Attempt { start: Kitchen, pub readonly kitchen: Kitchen, pub readonly moves: Int }
+// `made` has the moves that count, which are those that haven't been taken back.
+pub type Attempt {
+  pub readonly start: Kitchen,
+  pub readonly kitchen: Kitchen,
+  pub readonly made: List<Move>,
+}
   claim has_same_items(@kitchen, @start)
+  claim played(@start, @made) == @kitchen
 
 pub fn Attempt.new(start: Kitchen) -> Attempt {
-  claim result.kitchen == start and result.moves == 0
+  claim result.start == start and result.kitchen == start and result.moves() == 0
 
-  Attempt { start, kitchen: start, moves: 0 }
+  Attempt { start, kitchen: start, made: [] }
 }
+
+pub fn Attempt.moves(self) -> Int { @made.size }
 
 // A move that's allowed counts as one, and any other changes nothing.
 pub fn Attempt.make(edit self, move: Move) {
+  claim @start == old @start
   claim match old @kitchen.after(move) {
-    some(next) => @kitchen == next and @moves == old @moves + 1
+    some(next) => @kitchen == next and @made == old @made + [move] and @moves() == old @moves() + 1
     none => identical(self, old self)
   }
 
+  proof kitchen.one_more_move(@start, @made, move)
   @kitchen = @kitchen.after(move) else return
-  @moves += 1
+  @made.push(move)
+}
+
+// The latest move no longer counts, and the kitchen is as it was before it.
+pub fn Attempt.take_back(edit self) {
+  claim @start == old @start
+  claim if old @moves() == 0 {
+    identical(self, old self)
+  } else {
+    @made == (old @made)[..old @moves() - 1]
+  }
+
+  latest = @made.pop() else return
+  proof kitchen.one_more_move(@start, @made, latest)
+  proof kitchen.every_move_can_be_undone(played(@start, @made) else @start, latest)
+  @kitchen = @kitchen.after(latest.opposite()) else panic("every move can be undone")
 }
 
 fn looks_right(held: Item?, wanted: Item?) -> Bool {

@@ -1,7 +1,7 @@
 import ./examples { attempt_with, example_party }
 import ./party { Dance }
 
-fn stars(attempt: Attempt) -> Int { stars_for(example_party(), attempt.kitchen, attempt.moves) }
+fn stars(attempt: Attempt) -> Int { stars_for(example_party(), attempt.kitchen, attempt.moves()) }
 
 test "an exact fridge earns three stars within the stated moves, and two beyond them" {
   expect stars(attempt_with([(3, 4), (7, 9)], turns: [0])) == 3
@@ -32,5 +32,15 @@ test "a move that's refused isn't counted" {
   var attempt = attempt_with([])
   attempt.make(:carry(0, 1))
   attempt.make(:turn(3))
+  expect attempt == attempt_with([])
+}
+
+test "undo goes all the way back to the scramble, however long the attempt was" {
+  var attempt = attempt_with([(3, 4)], turns: List.filled(1001, 0))
+  attempt.take_back()
+  expect attempt.moves() == 1003 and attempt.kitchen.at(12)?.kind == :honey
+  for _ in 0..1003 { attempt.take_back() }
+  expect attempt == attempt_with([])
+  attempt.take_back()
   expect attempt == attempt_with([])
 }

@@ -1,7 +1,6 @@
 // The round that's being played.
 import router
 import storage
-import extra/undo
 import ./attempt { Attempt, stars_for }
 import ./kitchen { Kitchen, Move }
 import ./nights { Night, Ticket }
@@ -20,7 +19,6 @@ pub live record = @saved.value
 pub var ticket = linked_ticket() else random_ticket(@record.next_night())
 pub var phase = Phase.studying
 pub var attempt = Attempt(Kitchen([]))
-var history = undo.History<Attempt>.new()
 
 // Whether the round that has just ended was a party that had been played before.
 pub var was_repeat = false
@@ -28,8 +26,8 @@ pub var was_repeat = false
 pub live fridge = @ticket.night.fridge
 pub live party = @ticket.party()
 pub live review = Review { fridge: @fridge, party: @party, answer: @attempt.kitchen }
-pub live stars = stars_for(@party, @attempt.kitchen, @attempt.moves)
-pub live can_undo = @phase == :restoring and @history.can_undo()
+pub live stars = stars_for(@party, @attempt.kitchen, @attempt.moves())
+pub live can_undo = @phase == :restoring and @attempt.moves() > 0
 
 // Where everything stands just now.
 pub live kitchen = if @phase is :studying | :closing { @party.original() } else { @attempt.kitchen }
@@ -53,7 +51,6 @@ pub action close_door() {
   await sleep(swing_time)
   @phase = :shut
   @attempt = Attempt(@party.scrambled())
-  @history.clear()
   await sleep(party_time)
   @phase = :opening
   await sleep(swing_time)
@@ -63,13 +60,12 @@ pub action close_door() {
 // Returns false if the move isn't allowed just now.
 pub fn make(move: Move) -> Bool {
   if @phase != :restoring or not @attempt.kitchen.allows(move) { return false }
-  @history.record(@attempt)
   @attempt.make(move)
   true
 }
 
 pub fn take_back() {
-  if @can_undo { @history.undo(edit @attempt) }
+  if @can_undo { @attempt.take_back() }
 }
 
 // Returns false if something is still on the counter.

@@ -45,7 +45,7 @@ view Waiting() {
 }
 
 view Restoring() {
-  <MoveCount moves={game.attempt.moves} par={game.party.par()}/>
+  <MoveCount moves={game.attempt.moves()} par={game.party.par()}/>
   <p class="remark" role="status">{hand.remark}</p>
   <div class="buttons">
     <button disabled={not game.can_undo} on.click={hand.undo()}>

@@ -60,7 +60,7 @@ view Score() {
     <p>
       <b>"{game.review.count(:exact)} of {game.fridge.size()}"</b>
       " exactly right, in "
-      <b>{game.attempt.moves.with_noun("move", "moves")}</b>
+      <b>{game.attempt.moves().with_noun("move", "moves")}</b>
       ". "
       <span class="par">"It could be done in {game.party.par()}."</span>
     </p>

@@ -10,7 +10,7 @@ import ./stars { Stars }
 pub action open_night(night: Night) {
   skip if running
 
-  if game.phase == :restoring and game.attempt.moves > 0 {
+  if game.phase == :restoring and game.attempt.moves() > 0 {
     is_sure = await dialog.confirm(
       "Leave this fridge as it is?",
       detail: "This round won't count.",
