@@ -1,5 +1,7 @@
 // The week's seven parties, and how a number becomes one of them.
 import random { Rng }
+import ./attempt { is_restored }
+import ./fewest { has_no_shortcut, is_tight }
 import ./fridges { Fridge }
 import ./party { Dance, Party, Step }
 
@@ -43,13 +45,17 @@ pub proof fn a_code_names_one_ticket(ticket: Ticket, other: Ticket) {
   claim if other.code() == ticket.code() { other == ticket }
 }
 
+// The dances are chosen so that every party is tight. If a slip there made one that wasn't, it
+// would be thrown again, and never reach the player.
 pub fn Ticket.party(self) -> Party {
   claim result.original().fridge_size() == @night.fridge.size()
   claim result.tries_both_memories()
+  claim not is_restored(result.scrambled(), result.original())
+  claim has_no_shortcut(result)
 
   var rng = random.stream(@seed, Int(@night))
   loop {
-    if throw_party(@night, edit rng) is some(party) { return party }
+    if throw_party(@night, edit rng) is some(party) and is_tight(party) { return party }
   }
 }
 

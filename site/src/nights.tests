@@ -27,6 +27,21 @@ test "a damaged code is refused" {
   }
 }
 
+// The check in `Ticket.party` would hide a slip in the choreography, or deal forever. So this goes
+// around it.
+test "every party that's thrown is tight, and nearly every throw gives one" {
+  set_time_limit(2m)
+  night = Night.all[each(0..7)]
+  var rng = random.new(2027), thrown = 0
+  for _ in 0..300 {
+    party = throw_party(night, edit rng) else continue
+    expect is_tight(party)
+    thrown += 1
+  }
+
+  expect thrown >= 270
+}
+
 fn groups_in(kitchen: Kitchen, fridge: Fridge, zone: Int) -> List<Group> {
   fridge.spots_in(zone).filter_map(spot => kitchen.at(spot)?.kind.group)
 }

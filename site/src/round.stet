@@ -1,6 +1,7 @@
 // One round, from studying the fridge to seeing how it went. The page can only change a round by
 // these functions, so what's claimed here holds whatever is pressed, and in whatever order.
-import ./attempt { Attempt, Stars, stars_for }
+import ./attempt { Attempt, Stars, is_restored, stars_for }
+import ./fewest { has_no_shortcut }
 import ./kitchen { Kitchen, Move, counter_size, has_same_items, played }
 import ./nights { Ticket }
 import ./party { Party }
@@ -18,6 +19,7 @@ pub type Round {
   claim @party == @ticket.party()
   claim @party.original().fridge_size() == @ticket.night.fridge.size()
     and @party.tries_both_memories()
+  claim has_no_shortcut(@party) and not is_restored(@party.scrambled(), @party.original())
   claim @attempt.start == @party.scrambled()
   claim @phase is :restoring | :reviewing or @attempt.moves() == 0
   claim @phase != :reviewing or @attempt.kitchen.is_tidy()
@@ -105,7 +107,14 @@ spec fn Round.is_counter_clear(self) -> Bool {
   every spot in size..size + counter_size { @attempt.kitchen.at(spot) is none }
 }
 
-pub fn Round.stars(self) -> Stars { stars_for(@party, @attempt.kitchen, @attempt.moves()) }
+pub fn Round.stars(self) -> Stars {
+  spec is_exact = is_restored(@attempt.kitchen, @party.original())
+  claim result == stars_for(@party, @attempt.kitchen, @attempt.made.size)
+  claim (result == 3) == (is_exact and @attempt.made.size == @party.par())
+  claim if @attempt.kitchen == @party.scrambled() { result == 0 }
+
+  stars_for(@party, @attempt.kitchen, @attempt.moves())
+}
 
 pub fn Round.review(self) -> Review {
   claim result.party == @party and result.answer == @attempt.kitchen
