@@ -5,12 +5,21 @@ import widgets/shortcuts
 import widgets/toasts
 import widgets/tooltips
 import ./extras { Extras }
+import ./game
 import ./hand
 import ./panel { Panel }
+import ./record
+import ./round
 import ./scene { Scene }
 import ./week { Week }
 
 const config = site.Config { base: "./" }
+
+// The saved record only changes when a round is entered in it, or when the player starts afresh
+// from the notebook.
+claim never uses Storage.set except [game.finish, game.forget]
+claim never uses record.Record.add except [round.Round.enter_in]
+claim never uses game.forget except [extras.Notebook]
 
 view Page() {
   var listener = shortcuts.Listener()
