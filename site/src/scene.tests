@@ -1,7 +1,7 @@
-import test_tabs { BoundingBox, css, open_tab }
+import test_tabs { BoundingBox, BrowserTab, css, open_tab }
 import ./groceries { Kind }
 import ./nights { Ticket }
-import ./playing { carry, finish, monday, open_scrambled, sit_out_the_party, turn_around }
+import ./playing { carry, finish, monday, open_scrambled, sit_out_the_party, spot, turn_around }
 
 with test_tabs
 
@@ -25,16 +25,110 @@ fn encloses(outer: BoundingBox, inner: BoundingBox) -> Bool {
     and inner.y + inner.height <= outer.y + outer.height
 }
 
-test "every grocery is drawn inside its own spot, and no two spots overlap" {
+// A small phone, a phone on its side, a tablet, a laptop and a wide monitor.
+const windows: List<(Int, Int)> = [(320, 568), (844, 390), (820, 1180), (1280, 800), (2560, 1080)]
+
+// Without its animations, everything is at rest as soon as it has been moved.
+fn open_still(ticket: Ticket) -> BrowserTab {
+  tab = open_scrambled("/?party={ticket.code()}")
+  tab.set_reduced_motion(true)
+  tab
+}
+
+fn picture_at(number: Int) -> Text { ".piece[data-spot='{number}'] .grocery" }
+
+fn expect_inside_their_spots(tab: BrowserTab, numbers: [Int]) {
+  for (width, height) in windows {
+    tab.resize(width, height)
+    boxes = tab.bounding_boxes(css(".spot"))
+    for number in numbers {
+      (box, picture) = (boxes[number], tab.bounding_box(css(picture_at(number))))
+      expect encloses(box, picture) and picture.height > box.height / 3.0
+    }
+  }
+}
+
+fn carry_by_key(tab: BrowserTab, from: Int, to: Int) {
+  tab.press_in(spot(from), "enter")
+  tab.press_in(spot(to), "enter")
+}
+
+test "in any window, no spot overlaps another, lies under the note or is off to one side" {
   set_time_limit(2m)
   ticket = tickets[each(0..tickets.size)]
-  tab = open_scrambled("/?party={ticket.code()}")
-  boxes = tab.bounding_boxes(css(".spot"))
-  for number, box in boxes {
-    expect boxes.count(other => other.overlaps(box)) == 1
-    if number < ticket.night.fridge.size() {
-      picture = tab.bounding_box(css(".piece[data-spot='{number}'] .grocery"))
-      expect encloses(box, picture) and picture.height > box.height / 3.0
+  tab = open_still(ticket)
+  for (width, height) in windows {
+    tab.resize(width, height)
+    (boxes, note) = (tab.bounding_boxes(css(".spot")), tab.bounding_box(css(".note")))
+    expect boxes.size == ticket.night.fridge.size() + 3
+    for box in boxes {
+      expect boxes.count(other => other.overlaps(box)) == 1 and not box.overlaps(note)
+      expect box.x >= 0.0 and box.x + box.width <= F64(width)
+    }
+  }
+}
+
+test "in any window, every grocery is drawn inside its spot, facing either way and on the counter" {
+  set_time_limit(5m)
+  ticket = tickets[each(0..tickets.size)]
+  (tab, kitchen) = (open_still(ticket), ticket.party().scrambled())
+  (fridge, counter) = (ticket.night.fridge.all_spots(), ticket.night.fridge.size())
+  lopsided = fridge.filter(number => kitchen.allows(:turn(number)))
+  expect_inside_their_spots(tab, fridge)
+  for three in fridge.chunks(3) {
+    resting = List.filled_by(three.size, i => counter + i)
+    for i, home in three { carry_by_key(tab, home, resting[i]) }
+    expect_inside_their_spots(tab, resting)
+
+    turning = resting.filter(number => lopsided.has(three[number - counter]))
+    for number in turning { tab.press_in(spot(number), "t") }
+    if not turning.is_empty() { expect_inside_their_spots(tab, turning) }
+    for i, home in three { carry_by_key(tab, resting[i], home) }
+  }
+
+  expect_inside_their_spots(tab, lopsided)
+  expect playing.move_count(tab) == "{2 * fridge.size + lopsided.size} moves"
+}
+
+// Where each part of a picture is, as left, top, right and bottom, in hundredths of its spot.
+fn outline_at(tab: BrowserTab, number: Int) -> List<F64> {
+  box = tab.bounding_box(spot(number))
+  tab.bounding_boxes(css("{picture_at(number)} > *")).flat_map(part => {
+    (x, y) = (part.x - box.x, part.y - box.y)
+    [x, y, x + part.width, y + part.height].map(edge => 100.0 * edge / box.width)
+  })
+}
+
+fn differ(a: [F64], b: [F64], by: F64) -> Bool {
+  a.size != b.size or any i in 0..a.size { (a[i] - b[i]).abs() > by }
+}
+
+// Otherwise the player would be marked wrong for something that she couldn't see.
+test "two groceries are drawn alike just when they're identical, and every turn can be seen" {
+  set_time_limit(2m)
+  var seen = List<(Kind, Bool, List<F64>)>()
+  for ticket in tickets {
+    (tab, kitchen) = (open_still(ticket), ticket.party().scrambled())
+    for number, held in kitchen.spots {
+      item = held else continue
+      outline = outline_at(tab, number)
+      seen.push((item.kind, item.is_turned, outline))
+      if item.kind.is_lopsided {
+        tab.press_in(spot(number), "t")
+        turned = outline_at(tab, number)
+
+        // A wedge of cheese has the same box either way, so its holes are all that's seen to move.
+        expect differ(outline, turned, 5.0)
+        seen.push((item.kind, not item.is_turned, turned))
+      }
+    }
+
+    tab.close()
+  }
+
+  for (kind, is_turned, outline) in seen {
+    for (other_kind, is_other_turned, other) in seen {
+      expect differ(outline, other, 1.0) == (kind != other_kind or is_turned != is_other_turned)
     }
   }
 }
