@@ -44,7 +44,6 @@ pub fn Attempt.take_back(edit self) {
 
   latest = @made.pop() else return
   proof kitchen.one_more_move(@start, @made, latest)
-  proof kitchen.every_move_can_be_undone(played(@start, @made) else @start, latest)
   @kitchen = @kitchen.after(latest.opposite()) else panic("every move can be undone")
 }
 

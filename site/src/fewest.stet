@@ -80,7 +80,6 @@ pub fn is_tight(party: Party) -> Bool {
     work_takes_moves(goal, mess, moves)
   }
 
-  proof work_takes_moves(goal, mess, [])
   party.par() > 0 and goal.count_work(mess) >= party.par()
 }
 

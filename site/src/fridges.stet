@@ -42,9 +42,7 @@ pub fn Fridge.stock(self, edit rng: Rng) -> Kitchen {
   for zone, group in groups {
     invariant items.size == zone * @per_shelf
 
-    for column, kind in choose_kinds(group, @per_shelf, with_twins.has(group), edit rng) {
-      invariant items.size == zone * @per_shelf + column
-
+    for kind in choose_kinds(group, @per_shelf, with_twins.has(group), edit rng) {
       items.push(Item { id: items.size, kind, is_turned: kind.is_lopsided and rng.chance(0.5) })
     }
   }

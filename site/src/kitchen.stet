@@ -143,19 +143,12 @@ pub proof fn a_clear_counter_means_a_full_fridge(kitchen: Kitchen, full: Kitchen
   claim kitchen.is_tidy()
     == every spot in kitchen.fridge_size()..kitchen.spots.size { kitchen.at(spot) is none }
 
+  // Both kitchens have three empty spots, so if the counter has all three, the fridge has none.
   spec size = full.fridge_size()
   spec now = kitchen.spots.map(identity)
   spec was = full.spots.map(identity)
-  prove now.size == was.size
   prove was == was[..size] + was[size..]
   prove now == now[..size] + now[size..]
-  prove was[..size].count(it => it is none) == 0
   prove was[size..].count(it => it is none) == counter_size
-  prove was.count(it => it is none) == counter_size
   prove now.count(it => it is none) == counter_size
-  if every spot in size..kitchen.spots.size { kitchen.at(spot) is none } {
-    prove now[size..].count(it => it is none) == counter_size
-    prove now[..size].count(it => it is none) == 0
-    prove every spot in 0..size { now[..size][spot] is not none }
-  }
 }

@@ -67,9 +67,7 @@ fn throw_party(night: Night, edit rng: Rng) -> Party? {
   }
 
   var party = Party(night.fridge.stock(edit rng))
-  for done, step in program(night) {
-    invariant party.acts.map(act => act.dance.step) == program(night)[..done]
-
+  for step in program(night) {
     spots = try choose_spots(step, night.fridge, party, edit rng)
 
     // allow(slow-guard): A dance has eight spots at most.

@@ -1,3 +1,4 @@
+// No move gets more than one piece of work done, and a restored fridge has none left.
 part of fewest
 
 spec fn Goal.fillings(self, kitchen: Kitchen) -> Int {
@@ -81,6 +82,7 @@ proof fn a_carry_does_one_piece(goal: Goal, before: Kitchen, from: Int, to: Int,
     )
     prove goal.openings(after) >= goal.openings(before) - 1
   } else {
+    // It opens no ring, and can only fill the spot that it goes to.
     prove every ring: Int {
       if goal.needs_opening(before, ring) { goal.needs_opening(after, ring) }
     }
@@ -100,22 +102,13 @@ proof fn a_turn_does_one_piece(goal: Goal, before: Kitchen, spot: Int, after: Ki
   require is_one_move(before, :turn(spot), after)
   claim goal.work_left(after) >= goal.work_left(before) - 1
 
-  prove every other: Int { after.at(other)?.kind == before.at(other)?.kind }
+  // Every kind stays where it is, and only one of them faces another way.
   prove goal.fillings(after) == goal.fillings(before)
   prove every ring: Int {
     goal.needs_opening(before, ring) == goal.needs_opening(after, ring)
   }
 
-  prove goal.openings(after) == goal.openings(before)
-
   if before.at(spot) is some(item) {
-    prove every kind: Kind {
-      if kind != item.kind {
-        has(after, kind, true) == has(before, kind, true)
-          and has(after, kind, false) == has(before, kind, false)
-      }
-    }
-
     one_less_at_most(
       Kind.all,
       item.kind,
