@@ -36,6 +36,14 @@ pub fn Kitchen.is_tidy(self) -> Bool {
 }
 
 pub fn Kitchen.allows(self, move: Move) -> Bool {
+  claim result == match move {
+    :carry(from, to) => 0 <= from < @spots.size
+      and 0 <= to < @spots.size
+      and @spots[from] is not none
+      and @spots[to] is none
+    :turn(spot) => 0 <= spot < @spots.size and @spots[spot]?.kind.is_lopsided == true
+  }
+
   match move {
     :carry(from, to) => @at(from) is not none and @is_free(to)
     :turn(spot) => @at(spot) is some(item) and item.kind.is_lopsided
@@ -51,8 +59,18 @@ pub fn Kitchen.after(self, move: Move) -> Kitchen? {
   if not @allows(move) { return none }
   var spots = copy @spots
   match move {
-    :carry(from, to) => spots.swap(from, to)
-    :turn(spot) => spots[spot] = spots[spot].map(item => item.turned())
+    :carry(from, to) => {
+      spots.swap(from, to)
+
+      // The same things are in another order.
+      proof permutation_map(spots, @spots, identity)
+    }
+    :turn(spot) => {
+      spots[spot] = spots[spot].map(item => item.turned())
+
+      // Turning something doesn't change what it is.
+      prove spots.map(identity) == @spots.map(identity)
+    }
   }
 
   Kitchen { spots }

@@ -117,6 +117,7 @@ pub fn Round.stars(self) -> Stars {
 }
 
 pub fn Round.review(self) -> Review {
+  claim result.fridge == @ticket.night.fridge
   claim result.party == @party and result.answer == @attempt.kitchen
   claim if @phase == :reviewing { result.is_complete() and result.party.tries_both_memories() }
 
