@@ -17,31 +17,61 @@ It's HTML and SVG, written in Stet. Stet's pages are experimental, and this one 
 - On a keyboard, the arrows go from spot to spot, Enter picks up and puts down, T turns, Escape lets go and Ctrl+Z undoes.
 - Once the counter is clear, press "That's how it was". An exact fridge earns two stars, or three within the stated number of moves. Clearing half of the mess earns one.
 
-Every party has dances that keep the groups whole, such as two sauces swapping or two shelves trading, and dances that break them, such as the ketchup moving in with the dairy. The first kind counts as caught when its items are back in their places, and the second when they're back with their groups. Catching more than half of a kind counts as remembering it. It's a game's verdict, and not a clinical one.
+Afterward each thing is marked as exactly right, facing the wrong way, with its group or in the wrong company. It's with its group if it's where that group used to be, or if its whole shelf has only that group. The door's racks are judged a shelf's worth at a time.
+
+Every party has dances that keep the groups whole, such as two sauces swapping or two shelves trading, and dances that break them, such as the ketchup moving in with the dairy. The first kind counts as caught when its items are back in their places, and the second when they and any twins are at least back with their groups. A turn is caught when the thing faces its old way, wherever it stands. Catching more than half of a kind counts as remembering it. It's a game's verdict, and not a clinical one.
 
 Stars and tallies are kept in the browser, and a party that you've played before isn't counted again. A round that's under way isn't kept after a reload.
 
 ## The rules that it keeps
 
-**Proved,** for every party and any moves:
+### Proved, for every party and any moves
 
-- The same items are there before the party, after it, and after each of the player's moves. The party leaves the fridge full and the counter clear.
+The party (`party`, `nights`, `fridges`, `layout`):
+
+- The same items are there before the party, after it, and after each of the player's moves. The fridge is stocked full, and the party leaves it full and the counter clear.
 - There's a way back that takes exactly the stated number of moves, all of them moves that the player may make, and it earns three stars.
-- An allowed move counts as one, and a refused move changes nothing.
-- Two stars or more mean that every spot has the right kind of thing, facing the right way. Three mean that it also took no more than the stated moves. Leaving a scrambled fridge untouched earns none.
-- If two identical items end up in each other's places, the stars are the same. Moves that were spent on carrying them still count.
+- Every party has a dance that's listed as keeping the groups, and one that's listed as breaking them. That they really do is only tested.
 - A spot holds one item at most. In all four fridges, no two spots overlap, and each is inside the picture.
-- Finishing a round never lowers a night's stars, and finishing the same party again changes nothing in the record.
+- A party's code, which is what a link and the record hold, reads back as that party and no other.
 
-The proofs are about the rules' files, and about calls that return. They don't cover what's drawn.
+The round (`kitchen`, `attempt`, `round`):
 
-**Only tested:**
+- An attempt starts from this party's scramble. Nothing moves until the door has reopened, or after the round has ended.
+- Anything can be carried to any empty spot, and anything lopsided can be turned. That counts as one move, and changes nothing else. Any other move is refused, and changes nothing.
+- Undo gives back exactly one move, and the kitchen as it was before it, all the way to the start.
+- A round that's under way can be ended whenever the counter is clear, and never while it isn't.
 
-- Dealing a party always succeeds, each of its changes can be seen, and each dance keeps or breaks the groups as it says.
-- The stated number is the fewest possible. A plain search finds nothing shorter, on three parties for each night.
-- Each grocery's picture stays inside its spot, as measured in Chromium. That's for things at rest: one that's being carried passes in front of the others, and the bubbles that mark mistakes cover a corner of a spot.
-- The marks on mistakes, the one-star rule, the tallies and the verdict on your memory.
-- The page itself: clicks, drags, touch, keys, undo, the two films, links, saving, and the figures that it shows.
+The stars, marks and verdict (`attempt`, `recall`):
+
+- A fridge earns two stars or more just when every spot has the right kind of thing, facing the right way, and three just when that took no more than the stated moves. Any other earns one just when it has at most half as many wrong spots as the scramble had. Putting more spots right, or taking fewer moves, never costs a star.
+- The marks, which dances count as caught, the tallies and the verdict are as "How to play" says. Every spot has one mark, and all are exactly right just when the fridge earns two stars or more.
+- An exact fridge is always told that it remembers actual places. One that has each group together is always credited with groups. Places are never credited unless a dance that kept the groups was undone.
+- If two identical items end up in each other's places, the stars, marks, tallies and verdict are all the same. Moves that were spent on carrying them still count.
+
+The record (`record`, `round`):
+
+- Only a round that has ended is entered. Its night then has the better of its old stars and this round's, each tally grows by this round's, and the other nights are left alone. Finishing the same party again changes nothing.
+- Nothing but finishing a round, or the notebook's "Start afresh", writes to the browser's storage. The compiler checks that one, from the claims in `app`.
+
+### Checked on every deal
+
+- The party really changes the fridge, so leaving it untouched earns no stars.
+- The stated number is the fewest possible, even with the help of twins or the whole counter.
+
+Each deal ends with a quick count of the work that it left (`fewest`), and is thrown again if that falls short. It's proved that both rules hold for any party that passes, and that a round never has another. That the dances are chosen well enough to pass is only tested.
+
+### Where the proofs stop
+
+They're about the rules' files, and about calls that return, so they don't say that dealing ever ends. They cover the `Round` that the page keeps, but not which of its functions a press calls, or anything that's drawn. They take the table of groceries as given, with its groups and what's lopsided.
+
+### Only tested
+
+- Dealing succeeds, and in 2,100 throws the check above refuses none. A plain search finds no shorter way back, on three parties for each night.
+- Each of a party's changes can be seen, each dance keeps or breaks the groups as it says, and an untouched scramble catches none of them.
+- Each grocery's picture stays inside its spot, in the fridge and on the counter, and facing either way. That's measured in Chromium, in five windows from 320 to 2,560 pixels wide. It's for things at rest: one that's being carried passes in front of the others, those that are awake sway, and the bubbles that mark mistakes cover a corner of a spot.
+- Identical groceries are drawn alike, and different ones aren't, nor is a lopsided one once it has turned. That's judged by where a picture's parts are, and not by its colors.
+- The page itself: clicks, drags, touch, keys, the two films, links, saving, the question before starting afresh, and the figures that it shows. Generated rounds are played on it by keyboard, and compared with a plain model from the scramble to what's saved.
 
 ## The code
 
@@ -49,7 +79,8 @@ It's all in site/src.
 
 | | |
 |-|-|
-| The rules, with no vars or views | `groceries`, `kitchen` (moves), `fridges` (stocking), `party` (a scramble and its way back), `nights` (choosing the dances), `attempt` (stars), `recall`, `record`, `layout`, `aiming`, `words` |
+| The rules, with no vars or views | `groceries`, `kitchen` (moves), `fridges` (stocking), `party` (a scramble and its way back), `nights` (choosing the dances), `fewest` (why there's no shortcut), `attempt` (moves, undo and stars), `recall`, `record`, `round`, `layout`, `aiming`, `words` |
+| Their longer proofs | `proofs/` |
 | The state | `game`, `hand`, `replay` |
 | The picture | `scene`, `appliance`, `festivities`, `spots`, `art/` |
 | The rest of the page | `app`, `panel`, `results`, `films`, `memory`, `stars`, `week`, `extras` |
