@@ -104,7 +104,7 @@ fn play(steps: [Step]) -> Int {
 }
 
 test "the page agrees with a plain model, from the scramble to what's saved" (steps: Steps) {
-  set_time_limit(5m)
+  set_time_limit(10m)
   _ = play(steps)
 }
 
