@@ -45,6 +45,20 @@ test "a whole group on the wrong shelf is still together" {
   expect review.count(:nearby) == 6 and review.count(:astray) == 0
 }
 
+test "something that's alone on its group's old shelf isn't with its group" {
+  // The apple and the ketchup end up in their old zones, but no two of a group are together.
+  review = review_of([(7, 9), (9, 10), (7, 8), (0, 6), (3, 7), (1, 9), (4, 11)])
+  expect review.mark(8) == :astray and review.mark(10) == :astray
+  expect outcomes(review)[2] == :missed and review.recall().reading() == :neither
+}
+
+test "most of a group is together, even on another group's shelf" {
+  // The carrot and the apple are beside the olives, and the honey and the jam beside the melon.
+  review = review_of([(7, 9), (3, 6), (4, 7)])
+  expect review.count(:nearby) == 4 and review.count(:astray) == 0
+  expect outcomes(review)[2] == :regrouped
+}
+
 test "milk that faces the right way counts, even in the wrong spot" {
   expect outcomes(review_of([(0, 5)], turns: [0]))[0] == :undone
 }
