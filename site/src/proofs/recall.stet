@@ -45,7 +45,40 @@ pub proof fn whole_groups_are_always_credited(review: Review) {
   }
 }
 
-// But it's never enough for "places", which takes undoing a dance that left the groups whole.
+// Another thing of the same group stands in this spot's zone.
+spec fn Review.has_company(self, spot: Int) -> Bool {
+  any other in 0..@fridge.size() {
+    other != spot
+      and @fridge.zone_of(other) == @fridge.zone_of(spot)
+      and @answer.at(other)?.kind.group == @answer.at(spot)?.kind.group
+  }
+}
+
+// She's never told that something is with its group, or that she mended the groups, while it stands
+// among strangers.
+pub proof fn nothing_is_together_by_itself(review: Review, dance: Dance, home: Int, spot: Int) {
+  require review.is_complete() and 0 <= spot < review.fridge.size()
+  claim if review.mark(spot) == :nearby { review.has_company(spot) }
+  claim if review.outcome(dance) == :regrouped
+      and dance.spots.has(home)
+      and review.party.original().at(home)?.kind == review.answer.at(spot)?.kind {
+    review.has_company(spot)
+  }
+}
+
+// One stranger doesn't put a whole group in the wrong company, whichever shelf the group is on.
+pub proof fn one_stranger_spoils_no_group(review: Review, spot: Int, stranger: Int) {
+  require review.is_complete() and 0 <= spot < review.fridge.size()
+  require every other in 0..review.fridge.size() {
+    if other != stranger and review.fridge.zone_of(other) == review.fridge.zone_of(spot) {
+      review.answer.at(other)?.kind.group == review.answer.at(spot)?.kind.group
+    }
+  }
+
+  claim review.mark(spot) != :astray
+}
+
+// Whole groups are never enough for "places", which takes undoing a dance that left them whole.
 pub proof fn places_are_never_credited_for_groups(review: Review) {
   require every act in review.party.acts {
     if act.dance.step.effect == :keeps_groups {
