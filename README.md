@@ -17,9 +17,9 @@ It's HTML and SVG, written in Stet. Stet's pages are experimental, and this one 
 - On a keyboard, the arrows go from spot to spot, Enter picks up and puts down, T turns, Escape lets go and Ctrl+Z undoes.
 - Once the counter is clear, press "That's how it was". An exact fridge earns two stars, or three within the stated number of moves. Clearing half of the mess earns one.
 
-Afterward each thing is marked as exactly right, facing the wrong way, with its group or in the wrong company. It's with its group if it's where that group used to be, or if its whole shelf has only that group. The door's racks are judged a shelf's worth at a time.
+Afterward each thing is marked as exactly right, facing the wrong way, with its group or in the wrong company. It's with its group if its shelf, whichever that is, has at most one thing of another group. The door's racks are judged a shelf's worth at a time.
 
-Every party has dances that keep the groups whole, such as two sauces swapping or two shelves trading, and dances that break them, such as the ketchup moving in with the dairy. The first kind counts as caught when its items are back in their places, and the second when they and any twins are at least back with their groups. A turn is caught when the thing faces its old way, wherever it stands. Catching more than half of a kind counts as remembering it. It's a game's verdict, and not a clinical one.
+Every party has dances that keep the groups whole, such as two sauces swapping or two shelves trading, and dances that break them, such as the ketchup moving in with the dairy. Either kind counts as caught when its items are back in their places, and the second also when they and any twins are with their groups. A turn is caught when the thing faces its old way, wherever it stands. Catching more than half of a kind counts as remembering it. It's a game's verdict, and not a clinical one.
 
 Stars and tallies are kept in the browser, and a party that you've played before isn't counted again. A round that's under way isn't kept after a reload.
 
@@ -47,6 +47,7 @@ The stars, marks and verdict (`attempt`, `recall`):
 - A fridge earns two stars or more just when every spot has the right kind of thing, facing the right way, and three just when that took no more than the stated moves. Any other earns one just when it has at most half as many wrong spots as the scramble had. Putting more spots right, or taking fewer moves, never costs a star.
 - The marks, which dances count as caught, the tallies and the verdict are as "How to play" says. Every spot has one mark, and all are exactly right just when the fridge earns two stars or more.
 - An exact fridge is always told that it remembers actual places. One that has each group together is always credited with groups. Places are never credited unless a dance that kept the groups was undone.
+- Nothing that stands alone among strangers is said to be with its group, or to have been regrouped. One stranger never puts the rest of a shelf in the wrong company.
 - If two identical items end up in each other's places, the stars, marks, tallies and verdict are all the same. Moves that were spent on carrying them still count.
 
 The record (`record`, `round`):

@@ -60,31 +60,40 @@ pub fn Review.mark(self, spot: Int) -> Mark {
   }
 
   claim (result is :exact | :backward) == @has_right_kind(spot)
-  claim if 0 <= spot < @fridge.size() { (result != :astray) == @is_with_its_group(spot) }
+  claim if 0 <= spot < @fridge.size() and @party.original().at(spot) is not none {
+    (result != :astray) == (@has_right_kind(spot) or @is_with_its_group(spot))
+  }
 
   item = @answer.at(spot) else return :astray
   wanted = @party.original().at(spot) else return :astray
   if item.looks_like(wanted) { return :exact }
   if item.kind == wanted.kind { return :backward }
+  if @is_in_good_company(spot) { :nearby } else { :astray }
+}
 
-  // A whole group on another shelf is still together.
+// A group is together wherever it stands, so this doesn't look at the original.
+fn Review.is_in_good_company(self, spot: Int) -> Bool {
+  claim if 0 <= spot < @fridge.size() { result == @is_with_its_group(spot) }
+
+  item = @answer.at(spot) else return false
   zone = @fridge.spots_in(@fridge.zone_of(spot))
-  has_moved_as_one = zone.all(other => @answer.at(other)?.kind.group == item.kind.group)
-  if item.kind.group == wanted.kind.group or has_moved_as_one { :nearby } else { :astray }
+  zone.count(other => @answer.at(other)?.kind.group != item.kind.group) <= 1
 }
 
 spec fn Review.has_right_kind(self, spot: Int) -> Bool {
   @answer.at(spot) is some(item) and @party.original().at(spot)?.kind == item.kind
 }
 
-// What's at this spot is where its group used to be, or in a zone that has only its group.
+// What's at this spot shares its zone with one stranger at most.
 spec fn Review.is_with_its_group(self, spot: Int) -> Bool {
-  @answer.at(spot) is some(item)
-    and @party.original().at(spot) is some(wanted)
-    and (item.kind.group == wanted.kind.group or every other in 0..@fridge.size() {
-      other / @fridge.per_shelf != spot / @fridge.per_shelf
-        or @answer.at(other)?.kind.group == item.kind.group
-    })
+  @answer.at(spot) is not none and every a in 0..@fridge.size() {
+    every b in 0..a { not (@is_stranger(a, spot) and @is_stranger(b, spot)) }
+  }
+}
+
+spec fn Review.is_stranger(self, other: Int, spot: Int) -> Bool {
+  other / @fridge.per_shelf == spot / @fridge.per_shelf
+    and @answer.at(other)?.kind.group != @answer.at(spot)?.kind.group
 }
 
 pub fn Review.count(self, mark: Mark) -> Int {
@@ -107,7 +116,7 @@ pub fn Review.outcome(self, dance: Dance) -> Outcome {
 
   if dance.spots.all(spot => @mark(spot) is :exact | :backward) { return :undone }
 
-  strays = @fridge.all_spots().filter(spot => @mark(spot) == :astray)
+  strays = @fridge.all_spots().filter(spot => not @is_in_good_company(spot))
   is_together = strays.all(spot => dancers.all(dancer => @answer.at(spot)?.kind != dancer.kind))
   if dance.step.effect == :breaks_groups and is_together { :regrouped } else { :missed }
 }

@@ -64,6 +64,8 @@ pub proof fn nothing_is_together_by_itself(review: Review, dance: Dance, home: I
       and review.party.original().at(home)?.kind == review.answer.at(spot)?.kind {
     review.has_company(spot)
   }
+
+  prove if review.is_in_good_company(spot) { review.has_company(spot) }
 }
 
 // One stranger doesn't put a whole group in the wrong company, whichever shelf the group is on.
@@ -129,6 +131,10 @@ proof fn twins_have_one_outcome(review: Review, traded: Kitchen, a: Int, b: Int,
   }
 
   prove every spot: Int { other.mark(spot) == review.mark(spot) }
-  prove review.fridge.all_spots().filter(spot => other.mark(spot) == :astray)
-    == review.fridge.all_spots().filter(spot => review.mark(spot) == :astray)
+  prove every spot in 0..review.fridge.size() {
+    other.is_in_good_company(spot) == review.is_in_good_company(spot)
+  }
+
+  prove review.fridge.all_spots().filter(spot => not other.is_in_good_company(spot))
+    == review.fridge.all_spots().filter(spot => not review.is_in_good_company(spot))
 }
