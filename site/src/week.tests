@@ -55,6 +55,13 @@ test "leaving a half-tidied fridge asks first" {
   expect tab.count(css(".grocery")) == 24 and tab.count(css(".lifted")) == 0
 }
 
+test "a reload asks before it throws away a half-tidied fridge" {
+  tab = open_scrambled()
+  carry(tab, 0, 12)
+  tab.reload()
+  expect tab.browser_messages() == ["Leave site?"]
+}
+
 test "choosing another night while the door is shut calls the party off" {
   tab = open_tab(monday)
   tab.click("Close the door")
