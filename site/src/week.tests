@@ -62,6 +62,32 @@ test "a reload asks before it throws away a half-tidied fridge" {
   expect tab.browser_messages() == ["Leave site?"]
 }
 
+type Progress = studying | untouched | moved | turned | undone | finished
+type Exit = same_night | other_night | reload | link
+
+test "however she leaves, she's asked just when there are moves to lose" {
+  set_time_limit(2m)
+  (progress, exit) = (Progress.all[each(0..6)], Exit.all[each(0..4)])
+  tab = if progress == :studying { open_tab(monday) } else { open_scrambled() }
+  if progress == :moved {
+    for number in [0, 12] { tab.press_in(spot(number), "enter") }
+  }
+
+  if progress is :turned | :undone | :finished { tab.press_in(spot(1), "t") }
+  if progress == :undone { tab.press("ctrl+z") }
+  if progress == :finished { finish(tab) }
+
+  match exit {
+    :same_night => tab.click("Monday, 0 of 3 stars")
+    :other_night => tab.click("Friday, 0 of 3 stars")
+    :reload => tab.reload()
+    :link => tab.visit("/?party=friday-2")
+  }
+
+  questions = tab.browser_messages().size + tab.count(css("dialog"))
+  expect questions == if progress is :moved | :turned { 1 } else { 0 }
+}
+
 test "choosing another night while the door is shut calls the party off" {
   tab = open_tab(monday)
   tab.click("Close the door")
