@@ -21,7 +21,7 @@ Afterward each thing is marked as exactly right, facing the wrong way, with its 
 
 Every party has dances that keep the groups whole, such as two sauces swapping or two shelves trading, and dances that break them, such as the ketchup moving in with the dairy. Either kind counts as caught when its items are back in their places, and the second also when they and any twins are with their groups. A turn is caught when the thing faces its old way, wherever it stands. Catching more than half of a kind counts as remembering it. It's a game's verdict, and not a clinical one.
 
-Stars and tallies are kept in the browser, and a party that you've played before isn't counted again. A round that's under way isn't kept after a reload.
+Stars and tallies are kept in the browser, and a party that you've played before isn't counted again. A round that's under way isn't kept, so once you've made a move, the page asks before you choose another night, reload or leave.
 
 ## The rules that it keeps
 

@@ -1,4 +1,4 @@
-// Going from one night to another.
+// Going from one night to another, or leaving the page.
 import router
 import widgets/dialog
 import ./game
@@ -7,12 +7,23 @@ import ./nights { Night }
 import ./replay
 import ./stars { Stars }
 
+const question = "Leave this fridge as it is?"
+
+live has_moves_to_lose = game.phase == :restoring and game.attempt.moves() > 0
+
+// A round isn't saved, so a reload or another address would end it too.
+task guard_the_round {
+  run while @has_moves_to_lose
+
+  await router.ask_before_leaving(question)
+}
+
 pub action open_night(night: Night) {
   skip if running
 
-  if game.phase == :restoring and game.attempt.moves() > 0 {
+  if @has_moves_to_lose {
     is_sure = await dialog.confirm(
-      "Leave this fridge as it is?",
+      question,
       detail: "This round won't count.",
       accept: "Leave it",
       decline: "Keep tidying",

@@ -52,6 +52,7 @@ test "leaving a half-tidied fridge asks first" {
   expect move_count(tab) == "1 move"
   tab.click("Sunday, 0 of 3 stars")
   tab.click("Leave it")
+  expect tab.address() == "/" and tab.browser_messages().is_empty()
   expect tab.count(css(".grocery")) == 24 and tab.count(css(".lifted")) == 0
 }
 
