@@ -27,3 +27,11 @@ test "pointing at a grocery names it" {
   wait(1s)
   expect tab.texts(css("[role=tooltip]")) == ["beet jar"]
 }
+
+test "the keyboard can name a grocery too" {
+  tab = open_tab(monday)
+  tab.focus("Close the door")
+  for key in ["shift+tab", "down", "right"] { tab.press(key) }
+  wait(1s)
+  expect tab.texts(css("[role=tooltip]")) == ["beet jar"]
+}
