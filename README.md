@@ -14,7 +14,7 @@ It's HTML and SVG, written in Stet. Stet's pages are experimental, and this one 
 
 - Drag something to an empty spot, or tap it and then the spot. The fridge is full, so rest things on the counter, which holds three. A swap takes three moves, and a ring of three takes four.
 - Lopsided things, such as the milk, can also be turned around, which is one move. Undo gives a move back.
-- On a keyboard, the arrows go from spot to spot, Enter picks up and puts down, T turns, Escape lets go and Ctrl+Z undoes.
+- On a keyboard, the arrows go from spot to spot, Enter picks up and puts down, T turns, Escape lets go and Ctrl+Z undoes. Before and after the tidying, the arrows name each grocery, as pointing at it does.
 - Once the counter is clear, press "That's how it was". An exact fridge earns two stars, or three within the stated number of moves. Clearing half of the mess earns one.
 
 Afterward each thing is marked as exactly right, facing the wrong way, with its group or in the wrong company. It's with its group if its shelf, whichever that is, has at most one thing of another group. The door's racks are judged a shelf's worth at a time.

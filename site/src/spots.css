@@ -3,7 +3,7 @@
 
 .spot { width: 100%; height: 100%; min-height: 0; border-radius: 14%; background: none; }
 button.spot { cursor: grab; touch-action: none; }
-button.spot:focus-visible { outline: 3px solid #3157e0; outline-offset: 0; box-shadow: 0 0 0 5px #fff; }
+.spot:focus-visible { outline: 3px solid #3157e0; outline-offset: 0; box-shadow: 0 0 0 5px #fff; }
 .spot[aria-pressed="true"] { box-shadow: inset 0 0 0 3px var(--pink); }
 
 button.free { cursor: default; touch-action: auto; }

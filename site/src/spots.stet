@@ -32,20 +32,26 @@ fn follow() {
   })
 }
 
+fn step(across: Int, down: Int) {
+  if aiming.neighbor(game.fridge, hand.cursor, across, down) is some(next) {
+    Window.focus("spot-{next}")
+  }
+}
+
 pub view Spots() {
   <div
     class="spots"
     role="group"
     aria-label="The fridge and the counter"
     class.holding={hand.held is not none}
+    on.keydown.left.prevent={step(-1, 0)}
+    on.keydown.right.prevent={step(1, 0)}
+    on.keydown.up.prevent={step(0, -1)}
+    on.keydown.down.prevent={step(0, 1)}
   >
     for spot in game.kitchen.all_spots() {
       <Frame spot={spot}>
-        if game.phase == :restoring {
-          <SpotButton spot={spot}/>
-        } else if replay.shown.at(spot) is some(item) {
-          <Still spot={spot} name={item.kind.label}/>
-        }
+        if game.phase == :restoring { <SpotButton spot={spot}/> } else { <Still spot={spot}/> }
       </Frame>
     }
   </div>
@@ -72,31 +78,31 @@ view Frame(spot: Int, children: view()) {
 }
 
 // A spot that can only be looked at. A mistake there gets a bubble with the other side's item.
-view Still(spot: Int, name: Str) {
-  if replay.compared?.at(spot) is some(other) and game.review.mark(spot) != :exact {
-    <div
-      class="spot mistake"
-      role="img"
-      aria-label="{describe(spot)}, instead of {words.item_name(other)}"
-      data-tip={name}
-      data-mark={game.review.mark(spot).name}
-    >
+view Still(spot: Int) {
+  mark = game.review.mark(spot)
+  instead = if mark == :exact { none } else { replay.compared?.at(spot) }
+  remark = if instead is none { "" } else { ", instead of {words.item_name(instead)}" }
+
+  <div
+    id="spot-{spot}"
+    class="spot"
+    class.mistake={instead is not none}
+    role="img"
+    aria-label="{describe(spot)}{remark}"
+    data-tip={replay.shown.at(spot)?.kind.label}
+    data-mark={instead.map(_ => mark.name)}
+    tabindex={if hand.cursor == spot { 0 } else { -1 }}
+    on.focus={hand.point_at(spot)}
+  >
+    if instead is some(other) {
       <svg viewBox="-62 -108 124 124" class.mirrored={other.is_turned}>
         <Grocery kind={other.kind}/>
       </svg>
-    </div>
-  } else {
-    <div class="spot" role="img" aria-label={describe(spot)} data-tip={name}></div>
-  }
+    }
+  </div>
 }
 
 view SpotButton(spot: Int) {
-  fn step(across: Int, down: Int) {
-    if aiming.neighbor(game.fridge, spot, across, down) is some(next) {
-      Window.focus("spot-{next}")
-    }
-  }
-
   fn turn() {
     hand.turn(spot)
     Window.focus("spot-{spot}")
@@ -117,10 +123,6 @@ view SpotButton(spot: Int) {
     on.pointerdown={
       if not game.kitchen.is_free(spot) { @drag.begin(spot, event.handle, on_handle: true) }
     }
-    on.keydown.left.prevent={step(-1, 0)}
-    on.keydown.right.prevent={step(1, 0)}
-    on.keydown.up.prevent={step(0, -1)}
-    on.keydown.down.prevent={step(0, 1)}
   ></button>
   if hand.held == spot and hand.pointer is none and game.kitchen.allows(:turn(spot)) {
     <button class="turn" on.click={turn()}><Icon name={icons.arrow_left_right}/>"Turn"</button>
