@@ -85,3 +85,16 @@ test "a key that's pressed in the middle of a drag doesn't change what's being c
   tab.pointer_up()
   expect drawn(tab) == butter_on_counter
 }
+
+test "on a phone that's on its side, a tap on the gap under the fish carries it there" {
+  tab = open_blank_tab()
+  tab.add_touch_screen()
+  tab.resize(667, 375)
+  tab.visit("/?party=sunday-1")
+  sit_out_the_party(tab)
+  for number in [9, 24, 5] { tab.tap(spot(number)) }
+  gap = tab.bounding_box(spot(9))
+  tab.finger_down(spot(9), gap.width / 2.0, gap.height / 2.0)
+  tab.finger_up()
+  expect tab.name_of(spot(9)) == "shelf 3, spot 2: fish, facing right"
+}
