@@ -1,4 +1,4 @@
-import test_tabs { BoundingBox, BrowserTab, css, open_tab }
+import test_tabs { BoundingBox, BrowserTab, css, open_blank_tab, open_tab }
 import ./groceries { Kind }
 import ./nights { Ticket }
 import ./playing { carry, finish, monday, open_scrambled, sit_out_the_party, spot, turn_around }
@@ -25,8 +25,10 @@ fn encloses(outer: BoundingBox, inner: BoundingBox) -> Bool {
     and inner.y + inner.height <= outer.y + outer.height
 }
 
-// A small phone, a phone on its side, a tablet, a laptop and a wide monitor.
-const windows: List<(Int, Int)> = [(320, 568), (844, 390), (820, 1180), (1280, 800), (2560, 1080)]
+// A small phone, two phones on their sides, a tablet, a laptop and a wide monitor.
+const windows: List<(Int, Int)> = [
+  (320, 568), (667, 375), (844, 390), (820, 1180), (1280, 800), (2560, 1080),
+]
 
 // Without its animations, everything is at rest as soon as it has been moved.
 fn open_still(ticket: Ticket) -> BrowserTab {
@@ -88,6 +90,30 @@ test "in any window, every grocery is drawn inside its spot, facing either way a
 
   expect_inside_their_spots(tab, lopsided)
   expect playing.move_count(tab) == "{2 * fridge.size + lopsided.size} moves"
+}
+
+test "in any window, the Turn button leaves the middle of every spot to be tapped" {
+  set_time_limit(2m)
+  (ticket, tab) = (tickets[each(0..4)], open_blank_tab())
+
+  // Buttons are bigger on a touch screen.
+  tab.add_touch_screen()
+  tab.visit("/?party={ticket.code()}")
+  sit_out_the_party(tab)
+  kitchen = ticket.party().scrambled()
+  for number in kitchen.all_spots().filter(number => kitchen.allows(:turn(number))) {
+    tab.press_in(spot(number), "enter")
+    for (width, height) in windows {
+      tab.resize(width, height)
+      button = tab.bounding_box("Turn")
+      expect tab.bounding_boxes(css(".spot")).all(box => not middle_of(box).overlaps(button))
+    }
+  }
+}
+
+fn middle_of(box: BoundingBox) -> BoundingBox {
+  (width, height) = (box.width / 5.0, box.height / 5.0)
+  BoundingBox { x: box.x + 2.0 * width, y: box.y + 2.0 * height, width, height }
 }
 
 // Where each part of a picture is, as left, top, right and bottom, in hundredths of its spot.
