@@ -1,5 +1,6 @@
 .spots, .frame, .spot { position: absolute; }
 .spots, .spot { inset: 0; }
+.spots { container-type: size; }
 
 .spot { width: 100%; height: 100%; min-height: 0; border-radius: 14%; background: none; }
 button.spot { cursor: grab; touch-action: none; }
@@ -52,7 +53,9 @@ button.free { cursor: default; touch-action: auto; }
 @media (max-width: 40rem) {
   .mistake { border-width: 2px; }
   .mistake svg { width: 52%; border-width: 1px; }
+}
 
-  /* It mustn't cover the spot below, which may be where the item is going. */
+/* In a small picture it mustn't cover the spot below, which may be where the item is going. */
+@container (max-height: 28rem) {
   .turn { min-height: 1.9rem; height: 1.9rem; gap: 0.2rem; padding: 0 0.5rem; font-size: 0.8rem; }
 }
