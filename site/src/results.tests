@@ -95,3 +95,10 @@ test "a round can't end with something on the counter, and nothing moves once it
   tab.press("t")
   expect drawn(tab) == scrambled and summary(tab)[0] == "They got away with it"
 }
+
+test "the results fit a small phone" {
+  tab = open_scrambled("/?party=wednesday-1")
+  tab.resize(320, 568)
+  finish(tab)
+  expect not tab.overflows_horizontally(css(".note"))
+}
