@@ -1,6 +1,6 @@
 import test_tabs { BoundingBox, BrowserTab, css, open_blank_tab, open_tab }
 import ./groceries { Kind }
-import ./nights { Ticket }
+import ./nights { Night, Ticket }
 import ./playing { carry, finish, monday, open_scrambled, sit_out_the_party, spot, turn_around }
 
 with test_tabs
@@ -114,6 +114,28 @@ test "in any window, the Turn button leaves the middle of every spot to be tappe
 fn middle_of(box: BoundingBox) -> BoundingBox {
   (width, height) = (box.width / 5.0, box.height / 5.0)
   BoundingBox { x: box.x + 2.0 * width, y: box.y + 2.0 * height, width, height }
+}
+
+fn expect_the_note_to_fit(tab: BrowserTab) {
+  for (width, height) in windows {
+    tab.resize(width, height)
+    note = tab.bounding_box(css(".note"))
+    expect note.x >= 0.0 and note.x + note.width <= F64(width)
+    expect tab.bounding_boxes(css(".note *")).all(box => encloses(note, box))
+  }
+}
+
+test "in any window, on every night and all through a round, the note holds all that it says" {
+  set_time_limit(2m)
+  tab = open_tab("/?party={Night.all[each(0..7)].name}-1")
+  expect_the_note_to_fit(tab)
+  sit_out_the_party(tab)
+  expect_the_note_to_fit(tab)
+  finish(tab)
+  for showing in ["Original", "Yours", "Fridge cam", "Way back"] {
+    tab.click(showing)
+    expect_the_note_to_fit(tab)
+  }
 }
 
 // Where each part of a picture is, as left, top, right and bottom, in hundredths of its spot.
