@@ -3,7 +3,7 @@
 h3 { margin: 0; font: 700 1.15rem/1.2 var(--font-heading); }
 p, ul { margin: 0; font-size: 0.87rem; }
 
-ul { display: grid; grid-template-columns: auto 1fr auto; gap: 0.15rem 0.6rem; padding: 0.2rem 0 0; }
+ul { display: grid; grid-template-columns: auto minmax(2.5rem, 1fr) auto; gap: 0.15rem 0.6rem; padding: 0.2rem 0 0; }
 li { display: grid; grid-column: 1 / -1; grid-template-columns: subgrid; align-items: center; margin: 0; }
 b { text-align: end; white-space: nowrap; }
 

@@ -1,6 +1,7 @@
 .note {
   position: relative;
   display: grid;
+  grid-template-columns: minmax(0, 1fr);
   gap: 0.8rem;
   padding: 1.5rem;
   border-radius: 6px;
@@ -33,8 +34,9 @@
 }
 
 .note :global(.buttons) { display: flex; gap: 0.5rem; }
-.note :global(.buttons button) { min-height: 2.9rem; }
-.note :global(.buttons .primary) { flex: 1; }
+.note :global(.buttons button) { flex-shrink: 1; min-height: 2.9rem; padding-inline: 0.55rem; white-space: normal; }
+.note :global(.buttons .primary) { flex: 1 0 auto; }
+.note :global([role="tablist"]) { flex-wrap: wrap; justify-content: space-between; gap: 0 0.3rem; }
 
 .moves { display: grid; gap: 0.4rem; }
 .pips { display: flex; align-items: center; gap: 3px; height: 1.2rem; }
