@@ -54,6 +54,7 @@ The record (`record`, `round`):
 
 - Only a round that has ended is entered. Its night then has the better of its old stars and this round's, each tally grows by this round's, and the other nights are left alone. Finishing the same party again changes nothing.
 - Nothing but finishing a round, or the notebook's "Start afresh", writes to the browser's storage. The compiler checks that one, from the claims in `app`.
+- "Start afresh" only forgets the record once the player has said yes to a question. The question's words are only tested.
 
 ### Checked on every deal
 
@@ -72,7 +73,7 @@ They're about the rules' files, and about calls that return, so they don't say t
 - Each of a party's changes can be seen, each dance keeps or breaks the groups as it says, and an untouched scramble catches none of them.
 - Each grocery's picture stays inside its spot, in the fridge and on the counter, and facing either way. That's measured in Chromium, in six windows from 320 to 2,560 pixels wide. It's for things at rest: one that's being carried passes in front of the others, those that are awake sway, and the bubbles that mark mistakes cover a corner of a spot.
 - Identical groceries are drawn alike, and different ones aren't, nor is a lopsided one once it has turned. That's judged by where a picture's parts are, and not by its colors.
-- The page itself: clicks, drags, touch, keys, the two films, links, saving, the question before starting afresh, and the figures that it shows. Generated rounds are played on it by keyboard, and compared with a plain model from the scramble to what's saved.
+- The page itself: clicks, drags, touch, keys, the two films, links, saving, the questions before starting afresh or leaving a round, and the figures that it shows. Generated rounds are played on it by keyboard, and compared with a plain model from the scramble to what's saved.
 
 ## The code
 

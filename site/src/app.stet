@@ -16,10 +16,11 @@ import ./week { Week }
 const config = site.Config { base: "./" }
 
 // The saved record only changes when a round is entered in it, or when the player starts afresh
-// from the notebook.
+// from the notebook, which takes a yes.
 claim never uses Storage.set except [game.finish, game.forget]
 claim never uses record.Record.add except [round.Round.enter_in]
 claim never uses game.forget except [extras.Notebook]
+claim before game.forget() { dialog.confirm returned true }
 
 view Page() {
   var listener = shortcuts.Listener()

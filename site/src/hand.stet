@@ -25,7 +25,8 @@ pub var cursor = 0
 
 pub type Shortcut = turn | let_go | undo
 
-pub const shortcut_list: List<Command<Shortcut>> = [
+// As a const, its `Keys` would hold up the proof of app's claim about starting afresh.
+pub live shortcut_list: List<Command<Shortcut>> = [
   Command { id: :turn, label: "Turn something around", keys: "t" },
   Command { id: :let_go, label: "Let go", keys: "escape" },
   Command { id: :undo, label: "Undo", keys: "mod+z" },
