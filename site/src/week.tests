@@ -33,6 +33,18 @@ test "a worse round takes no stars away, and each round starts clean" {
   expect tonight(tab) == "Monday, 3 of 3 stars"
 }
 
+// No claim covers the choice of a ticket, and a party that came round again wouldn't be counted.
+test "a night deals a new fridge each time that it's chosen" {
+  tab = open_tab("/")
+  var seen = Set.of([drawn(tab)])
+  for _ in 0..4 {
+    tab.click("Monday, 0 of 3 stars")
+    seen.add(drawn(tab))
+  }
+
+  expect seen.size == 5
+}
+
 test "a party that's open in two tabs counts only once" {
   (first, second) = (open_scrambled(), open_scrambled())
   restore_monday(second)
