@@ -10,6 +10,12 @@ There are seven nights, from 12 groceries to 24, and each deals a new fridge eve
 
 It's HTML and SVG, written in Stet. Stet's pages are experimental, and this one has only been tried in Chromium.
 
+## Questions for the owner
+
+1. **Should "You remember actual places" also need the rest of the fridge to be right?** The verdict only looks at the dances, and ignores what the player disturbs herself. Someone who keeps each group on its shelf but shuffles it at random is told that about one time in six on Monday and Tuesday, usually beside no stars, and at most one time in a hundred on later nights. The alternative is to withhold it when she has spoiled more spots than she has put right.
+2. **Should moves that are spent on identical items be free?** Twins that end up in each other's places are never a mistake, but carrying them counts, so swapping two watermelons costs the third star. The alternative is not to count such moves.
+3. **Should a round survive a reload?** The page asks first once there's a move to lose, but a phone may reload without asking, and a fridge that has only been studied is dropped with no question. Reloading a shared link also shows the original again, and that round still counts. The alternative is to save the round in the tab.
+
 ## How to play
 
 - Drag something to an empty spot, or tap it and then the spot. The fridge is full, so rest things on the counter, which holds three. A swap takes three moves, and a ring of three takes four.
@@ -72,6 +78,8 @@ They're about the rules' files, and about calls that return, so they don't say t
 - Dealing succeeds, and in 2,100 throws the check above refuses none. A plain search finds no shorter way back, on three parties for each night.
 - Each of a party's changes can be seen, each dance keeps or breaks the groups as it says, and an untouched scramble catches none of them.
 - Each grocery's picture stays inside its spot, in the fridge and on the counter, and facing either way. That's measured in Chromium, in six windows from 320 to 2,560 pixels wide. It's for things at rest: one that's being carried passes in front of the others, those that are awake sway, and the bubbles that mark mistakes cover a corner of a spot.
+- In the same windows, the note holds all that it says, and the Turn button leaves the middle of every spot free.
+- In all four fridges, the keys reach every spot and every tooltip, before, during and after the tidying.
 - Identical groceries are drawn alike, and different ones aren't, nor is a lopsided one once it has turned. That's judged by where a picture's parts are, and not by its colors.
 - The page itself: clicks, drags, touch, keys, the two films, links, saving, the questions before starting afresh or leaving a round, and the figures that it shows. Generated rounds are played on it by keyboard, and compared with a plain model from the scramble to what's saved.
 
