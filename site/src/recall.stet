@@ -48,7 +48,7 @@ pub fn Recall.reading(self) -> Reading {
 // How well one item was placed. One that's `nearby` is in the wrong spot, but with its own group.
 pub type Mark = exact | backward | nearby | astray
 
-// A dance is `regrouped` if it broke the groups, and they're whole again but in the wrong order.
+// A dance is `regrouped` if it broke the groups, and its dancers are with them again, out of order.
 pub type Outcome = undone | regrouped | missed
 
 pub data Review { fridge: Fridge, party: Party, answer: Kitchen }
