@@ -47,6 +47,15 @@ pub fn swap(tab: BrowserTab, a: Int, b: Int) {
   carry(tab, 12, b)
 }
 
+pub fn carry_by_key(tab: BrowserTab, from: Int, to: Int) {
+  tab.press_in(spot(from), "enter")
+  tab.press_in(spot(to), "enter")
+}
+
+pub fn swap_by_key(tab: BrowserTab, a: Int, b: Int) {
+  for (from, to) in [(a, 12), (b, a), (12, b)] { carry_by_key(tab, from, to) }
+}
+
 pub fn turn_around(tab: BrowserTab, number: Int) {
   tab.click(spot(number))
   tab.click("Turn")

@@ -1,6 +1,7 @@
 import test_tabs { BrowserTab, css }
 import ./playing {
-  carry, drawn, finish, open_scrambled, original, restore_monday, scrambled, swap, turn_around,
+  carry, drawn, finish, open_scrambled, original, restore_monday, scrambled, spot, swap,
+  swap_by_key, turn_around,
 }
 
 with test_tabs
@@ -101,4 +102,68 @@ test "the results fit a small phone" {
   tab.resize(320, 568)
   finish(tab)
   expect not tab.overflows_horizontally(css(".note"))
+}
+
+// Plays by keyboard, which needs no Chromium and so is much quicker.
+fn finish_with(swaps: [(Int, Int)], turns: [Int] = []) -> BrowserTab {
+  tab = open_scrambled()
+  for (a, b) in swaps { swap_by_key(tab, a, b) }
+  for number in turns { tab.press_in(spot(number), "t") }
+  finish(tab)
+  tab
+}
+
+// The verdict, the sentence under it, and each bar's figure.
+fn memory(tab: BrowserTab, within: Str = ".note") -> List<Text> {
+  tab.texts(css("{within} .memory :is(h3, p, li b)"))
+}
+
+fn score(tab: BrowserTab) -> List<Text> {
+  [tab.name_of(css(".score .stars")), tab.texts(css(".score b"))[0]]
+}
+
+fn put_down_to_luck(spoiled: Int, put_right: Int) -> Text {
+  "You spoiled {spoiled} spots and put only {put_right} right, so catching a change that kept the groups could be luck, and doesn't count."
+}
+
+test "spoiling as many spots as were put right earns no credit for places, here or in the notebook" {
+  tab = finish_with([(0, 1), (2, 11), (3, 4), (9, 10)], turns: [8])
+  verdict = "You remember groups, more than places"
+  expect score(tab) == ["0 of 3 stars", "8 of 12"]
+  expect memory(tab) == [verdict, put_down_to_luck(4, 4), "0 of 1", "1 of 1", "1 of 1"]
+  tab.click("Your memory so far")
+  notebook = memory(tab, within: "dialog")
+  expect notebook[0] == verdict and notebook[2..] == memory(tab)[2..]
+}
+
+test "spoiling one spot fewer still earns it, however many things face the wrong way" {
+  tab = finish_with([(0, 1), (2, 11), (3, 4), (4, 5)], turns: [8, 0, 2])
+  tab.click("Yours")
+  expect drawn(tab).starts_with("milk* butter cheese* beets pickles jam ")
+  expect score(tab)[1] == "7 of 12"
+  expect memory(tab) == [
+    "You remember actual places",
+    "You caught changes even where every group still looked whole.",
+    "1 of 1",
+    "1 of 1",
+    "1 of 1",
+  ]
+}
+
+test "a catch that doesn't count is explained with both numbers, and is still on the fridge cam" {
+  spoiled = each(2, 3)
+  tab = finish_with([(0, 1), (3, 4), (4, 5)][..spoiled])
+  expect memory(tab)
+    == ["The groceries have you fooled", put_down_to_luck(spoiled, 2), "0 of 1", "0 of 1", "0 of 1"]
+
+  tab.click("Fridge cam")
+  for _ in 0..3 { tab.click("Step forward") }
+  expect tab.texts(css(".caption b")) == ["Tango.", "You put it right."]
+}
+
+test "where no catch is taken away, the verdict has its usual reason" {
+  expect memory(finish_with([(3, 4)]))[..2] == [
+    "The groceries have you fooled",
+    "Try naming each shelf's group, and then its order from left to right.",
+  ]
 }

@@ -1,7 +1,9 @@
 import test_tabs { BoundingBox, BrowserTab, css, open_blank_tab, open_tab }
 import ./groceries { Kind }
 import ./nights { Night, Ticket }
-import ./playing { carry, finish, monday, open_scrambled, sit_out_the_party, spot, turn_around }
+import ./playing {
+  carry, carry_by_key, finish, monday, open_scrambled, sit_out_the_party, spot, turn_around,
+}
 
 with test_tabs
 
@@ -48,11 +50,6 @@ fn expect_inside_their_spots(tab: BrowserTab, numbers: [Int]) {
       expect encloses(box, picture) and picture.height > box.height / 3.0
     }
   }
-}
-
-fn carry_by_key(tab: BrowserTab, from: Int, to: Int) {
-  tab.press_in(spot(from), "enter")
-  tab.press_in(spot(to), "enter")
 }
 
 test "in any window, no spot overlaps another, lies under the note or is off to one side" {
