@@ -93,6 +93,21 @@ pub proof fn places_are_never_credited_for_groups(review: Review) {
   claim review.recall().reading() is :groups_only | :neither
 }
 
+// How many spots of the fridge hold the right kind of thing, whichever way it faces.
+spec fn Review.right_kinds_in(self, kitchen: Kitchen) -> Int {
+  range_list(0, @fridge.size())
+    .count(spot => kitchen.at(spot)?.kind == @party.original().at(spot)?.kind)
+}
+
+// A shuffle can undo a dance by luck. So places get no credit at all, in the bar or in the verdict,
+// unless she leaves more things in their places than she found there.
+pub proof fn places_take_a_better_fridge(review: Review) {
+  require review.is_complete()
+  require review.right_kinds_in(review.answer) <= review.right_kinds_in(review.party.scrambled())
+  claim review.recall().places.caught == 0
+  claim review.recall().reading() is :groups_only | :neither
+}
+
 pub proof fn twins_are_judged_alike(review: Review, traded: Kitchen, a: Int, b: Int) {
   require are_twins_traded(review.answer, traded, a, b)
 
