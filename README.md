@@ -12,9 +12,8 @@ It's HTML and SVG, written in Stet. Stet's pages are experimental, and this one 
 
 ## Questions for the owner
 
-1. **Should "You remember actual places" also need the rest of the fridge to be right?** The verdict only looks at the dances, and ignores what the player disturbs herself. Someone who keeps each group on its shelf but shuffles it at random is told that about one time in six on Monday and Tuesday, usually beside no stars, and at most one time in a hundred on later nights. The alternative is to withhold it when she has spoiled more spots than she has put right.
-2. **Should moves that are spent on identical items be free?** Twins that end up in each other's places are never a mistake, but carrying them counts, so swapping two watermelons costs the third star. The alternative is not to count such moves.
-3. **Should a round survive a reload?** The page asks first once there's a move to lose, but a phone may reload without asking, and a fridge that has only been studied is dropped with no question. Reloading a shared link also shows the original again, and that round still counts. The alternative is to save the round in the tab.
+1. **Should moves that are spent on identical items be free?** Twins that end up in each other's places are never a mistake, but carrying them counts, so swapping two watermelons costs the third star. The alternative is not to count such moves.
+2. **Should a round survive a reload?** The page asks first once there's a move to lose, but a phone may reload without asking, and a fridge that has only been studied is dropped with no question. Reloading a shared link also shows the original again, and that round still counts. The alternative is to save the round in the tab.
 
 ## How to play
 
@@ -26,6 +25,8 @@ It's HTML and SVG, written in Stet. Stet's pages are experimental, and this one 
 Afterward each thing is marked as exactly right, facing the wrong way, with its group or in the wrong company. It's with its group if its shelf, whichever that is, has at most one thing of another group. The door's racks are judged a shelf's worth at a time.
 
 Every party has dances that keep the groups whole, such as two sauces swapping or two shelves trading, and dances that break them, such as the ketchup moving in with the dairy. Either kind counts as caught when its items are back in their places, and the second also when they and any twins are with their groups. A turn is caught when the thing faces its old way, wherever it stands. Catching more than half of a kind counts as remembering it. It's a game's verdict, and not a clinical one.
+
+A spot is *spoiled* if it held the right kind of thing when the door reopened, and doesn't at the end. It's *put right* if it didn't then, and does at the end. Facing doesn't matter to either. If you spoil at least as many spots as you put right, no dance that kept the groups counts as caught in that round's bar, its verdict or the notebook, though the fridge cam still shows that you undid it. Where that takes a catch away, the sentence under the verdict gives both numbers. Luck can still get past this: someone who keeps each group on its shelf, in a random order, is credited with places about one time in 40 on Monday, one in 18 on Tuesday, and under one in 200 on later nights.
 
 Stars and tallies are kept in the browser, and a party that you've played before isn't counted again. A round that's under way isn't kept, so once you've made a move, the page asks before you choose another night, reload or leave.
 
@@ -52,7 +53,7 @@ The stars, marks and verdict (`attempt`, `recall`):
 
 - A fridge earns two stars or more just when every spot has the right kind of thing, facing the right way, and three just when that took no more than the stated moves. Any other earns one just when it has at most half as many wrong spots as the scramble had. Putting more spots right, or taking fewer moves, never costs a star.
 - The marks, which dances count as caught, the tallies and the verdict are as "How to play" says. Every spot has one mark, and all are exactly right just when the fridge earns two stars or more.
-- An exact fridge is always told that it remembers actual places. One that has each group together is always credited with groups. Places are never credited unless a dance that kept the groups was undone.
+- An exact fridge is always told that it remembers actual places. One that has each group together is always credited with groups. Places are never credited unless a dance that kept the groups was undone, and never in a round that spoiled as many spots as it put right, or more.
 - Nothing that stands alone among strangers is said to be with its group, or to have been regrouped. One stranger never puts the rest of a shelf in the wrong company.
 - If two identical items end up in each other's places, the stars, marks, tallies and verdict are all the same. Moves that were spent on carrying them still count.
 
@@ -64,7 +65,7 @@ The record (`record`, `round`):
 
 ### Checked on every deal
 
-- The party really changes the fridge, so leaving it untouched earns no stars.
+- The party really moves something, so leaving it untouched earns no stars, and an exact fridge has put a spot right.
 - The stated number is the fewest possible, even with the help of twins or the whole counter.
 
 Each deal ends with a quick count of the work that it left (`fewest`), and is thrown again if that falls short. It's proved that both rules hold for any party that passes, and that a round never has another. That the dances are chosen well enough to pass is only tested.

@@ -65,11 +65,13 @@ fn Goal.count_work(self, kitchen: Kitchen) -> Int {
     + Kind.all.count(kind => @needs_turning(kitchen, kind))
 }
 
-// Whether the party changed something, and takes every one of its stated moves to undo.
+// Whether the party moved something, and takes every one of its stated moves to undo.
 pub fn is_tight(party: Party) -> Bool {
   claim if result {
     has_no_shortcut(party) and not is_restored(party.scrambled(), party.original())
   }
+
+  claim if result { party.has_moved_something() }
 
   (goal, mess) = (Goal(party), party.scrambled())
   prove every moves: List<Move> {
@@ -80,7 +82,7 @@ pub fn is_tight(party: Party) -> Bool {
     work_takes_moves(goal, mess, moves)
   }
 
-  party.par() > 0 and goal.count_work(mess) >= party.par()
+  party.has_moved_something() and goal.count_work(mess) >= party.par()
 }
 
 // Any moves that make the fridge look as it did are at least as many as the stated number.

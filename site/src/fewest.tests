@@ -19,6 +19,11 @@ test "a party that can't be seen isn't tight" {
   expect not is_tight(party_of([(:pirouette, [0]), (:pirouette, [0])]))
 }
 
+// Even an exact fridge would have put no spot right, and so would get no credit for places.
+test "a party that only turns something around isn't tight" {
+  expect not is_tight(party_of([(:pirouette, [0])]))
+}
+
 test "a party with a shortcut isn't tight" {
   // These take six moves, and make a ring of three, which takes four to undo.
   expect not is_tight(party_of([(:tango, [3, 4]), (:tango, [4, 5])]))

@@ -15,10 +15,11 @@ table reason(reading: Reading) -> Str {
   :neither           => "Try naming each shelf's group, and then its order from left to right."
 }
 
-pub view Memory(recall: Recall) {
+// `caveat` takes the place of the usual reason.
+pub view Memory(recall: Recall, caveat: Text? = none) {
   <div class="memory">
     <h3>{verdict(recall.reading())}</h3>
-    <p>{reason(recall.reading())}</p>
+    <p>{caveat else reason(recall.reading())}</p>
     <ul aria-label="Changes caught">
       <Bar label="Changes that kept groups" tally={recall.places}/>
       <Bar label="Changes that broke groups" tally={recall.groups}/>

@@ -52,6 +52,7 @@ pub fn Ticket.party(self) -> Party {
   claim result.tries_both_memories()
   claim not is_restored(result.scrambled(), result.original())
   claim has_no_shortcut(result)
+  claim result.has_moved_something()
 
   var rng = random.stream(@seed, Int(@night))
   loop {

@@ -98,6 +98,13 @@ pub spec fn Party.tries_both_memories(self) -> Bool {
     and @acts.any(act => act.dance.step.effect == :breaks_groups)
 }
 
+// Some spot holds another kind of thing than it did, so there's a spot to put right.
+pub fn Party.has_moved_something(self) -> Bool {
+  any spot in 0..@original().fridge_size() {
+    @scrambled().at(spot)?.kind != @original().at(spot)?.kind
+  }
+}
+
 pub proof fn every_party_is_fair(party: Party) {
   claim has_same_items(party.scrambled(), party.original())
   claim party.original().is_tidy() and party.scrambled().is_tidy()

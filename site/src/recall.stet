@@ -174,12 +174,58 @@ spec fn Review.is_tally_of(self, effect: Effect, tally: Tally) -> Bool {
       == @party.acts.count(act => act.dance.step.effect == effect and @has_caught(act.dance))
 }
 
+// How many spots had the right kind of thing when the door reopened, and don't now.
+pub fn Review.spoiled(self) -> Int {
+  claim result == @right_only_in(@party.scrambled(), @answer)
+
+  @fridge.all_spots().count(spot => @fits(@party.scrambled(), spot) and not @fits(@answer, spot))
+}
+
+// How many didn't then, and do now.
+pub fn Review.put_right(self) -> Int {
+  claim result == @right_only_in(@answer, @party.scrambled())
+
+  @fridge.all_spots().count(spot => @fits(@answer, spot) and not @fits(@party.scrambled(), spot))
+}
+
+fn Review.fits(self, kitchen: Kitchen, spot: Int) -> Bool {
+  kitchen.at(spot)?.kind == @party.original().at(spot)?.kind
+}
+
+spec fn Review.right_only_in(self, kitchen: Kitchen, other: Kitchen) -> Int {
+  range_list(0, @fridge.size()).count(
+    spot => kitchen.at(spot)?.kind == @party.original().at(spot)?.kind
+      and other.at(spot)?.kind != @party.original().at(spot)?.kind
+  )
+}
+
+// Shuffling each shelf sometimes undoes a dance that kept the groups, but spoils other spots.
+fn Review.places(self) -> Tally {
+  tally = @tally(:keeps_groups)
+  if @put_right() > @spoiled() { tally } else { Tally { total: tally.total } }
+}
+
+// Whether she undid a dance that kept the groups, and gets no credit for it.
+pub fn Review.has_lost_a_catch(self) -> Bool {
+  claim result
+    == (@spoiled() >= @put_right()
+      and @party.acts.any(act => act.dance.step.effect == :keeps_groups and @has_caught(act.dance)))
+
+  @places() != @tally(:keeps_groups)
+}
+
 pub fn Review.recall(self) -> Recall {
-  claim @is_tally_of(:keeps_groups, result.places)
+  claim if @spoiled() >= @put_right() {
+    result.places.caught == 0
+      and result.places.total == @party.acts.count(act => act.dance.step.effect == :keeps_groups)
+  } else {
+    @is_tally_of(:keeps_groups, result.places)
+  }
+
   claim @is_tally_of(:breaks_groups, result.groups)
   claim @is_tally_of(:turns, result.facings)
 
-  Recall { places: @tally(:keeps_groups), groups: @tally(:breaks_groups), facings: @tally(:turns) }
+  Recall { places: @places(), groups: @tally(:breaks_groups), facings: @tally(:turns) }
 }
 
 // How many spots were right when the door opened, and are wrong now.

@@ -93,3 +93,23 @@ test "the original undoes every dance, and the scramble undoes none" (ticket: Ti
   expect outcomes(Review { fridge, party, answer: party.original() }).all(it => it == :undone)
   expect outcomes(Review { fridge, party, answer: party.scrambled() }).all(it => it == :missed)
 }
+
+test "with no more spots put right than spoiled, no catch of places counts, and the others do" {
+  party = Ticket { night: :wednesday, seed: 1 }.party()
+  var answer = copy party.original()
+  danced = party.acts.flat_map(act => act.dance.spots)
+  bystanders = Fridge.wide.all_spots().filter(spot => not danced.has(spot))
+
+  // The party moved seven things. She undoes it all, and sends some others round in a ring.
+  (spoiled, caught) = each((6, 2), (7, 0), (8, 0))
+  ring = bystanders[..spoiled].sorted_by(spot => spot % 4)
+  for spot in ring[1..] {
+    answer = answer.through([:carry(ring[0], 16), :carry(spot, ring[0]), :carry(16, spot)])[3]
+  }
+
+  review = Review { fridge: :wide, party, answer }
+  expect (review.spoiled(), review.put_right()) == (spoiled, 7)
+  expect review.recall().places == Tally { caught, total: 2 }
+  expect review.has_lost_a_catch() == (caught == 0)
+  expect review.recall().groups.caught == 1 and review.recall().facings.caught == 1
+}

@@ -32,7 +32,7 @@ pub view Results() {
       :way_back => <WayBack/>
     }
   </tabs.Panel>
-  <Memory recall={game.review.recall()}/>
+  <Memory recall={game.review.recall()} caveat={words.lost_catch(game.review)}/>
   if game.was_repeat {
     <p class="muted">"You've played this very fridge before, so it isn't added to your record."</p>
   }

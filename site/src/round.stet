@@ -20,6 +20,7 @@ pub type Round {
   claim @party.original().fridge_size() == @ticket.night.fridge.size()
     and @party.tries_both_memories()
   claim has_no_shortcut(@party) and not is_restored(@party.scrambled(), @party.original())
+  claim @party.has_moved_something()
   claim @attempt.start == @party.scrambled()
   claim @phase is :restoring | :reviewing or @attempt.moves() == 0
   claim @phase != :reviewing or @attempt.kitchen.is_tidy()
@@ -120,8 +121,16 @@ pub fn Round.review(self) -> Review {
   claim result.fridge == @ticket.night.fridge
   claim result.party == @party and result.answer == @attempt.kitchen
   claim if @phase == :reviewing { result.is_complete() and result.party.tries_both_memories() }
+  claim if @phase == :reviewing and is_restored(@attempt.kitchen, @party.original()) {
+    result.recall().reading() == :places_and_groups
+  }
 
-  Review { fridge: @ticket.night.fridge, party: @party, answer: @attempt.kitchen }
+  review = Review { fridge: @ticket.night.fridge, party: @party, answer: @attempt.kitchen }
+  proof if @phase == :reviewing and is_restored(@attempt.kitchen, @party.original()) {
+    recall.an_exact_fridge_is_never_faulted(review)
+  }
+
+  review
 }
 
 // Returns false if this party is in the record already.

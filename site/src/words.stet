@@ -3,7 +3,7 @@ import ./fridges { Fridge }
 import ./groceries { Item }
 import ./kitchen { Kitchen, Move }
 import ./party { Dance }
-import ./recall { Mark }
+import ./recall { Mark, Review }
 
 pub fn place_name(fridge: Fridge, spot: Int) -> Text {
   match fridge.place_of(spot) {
@@ -30,6 +30,12 @@ pub table mark_name(mark: Mark) -> Str {
   :backward => "in the right spot, facing the wrong way"
   :nearby   => "with the right group, in the wrong spot"
   :astray   => "in the wrong company"
+}
+
+// Why a catch doesn't count, or none if they all do.
+pub fn lost_catch(review: Review) -> Text? {
+  if not review.has_lost_a_catch() { return none }
+  "You spoiled {review.spoiled()} spots and put only {review.put_right()} right, so catching a change that kept the groups could be luck, and doesn't count."
 }
 
 pub fn dance_story(dance: Dance, original: Kitchen) -> Text {

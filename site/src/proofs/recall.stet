@@ -24,7 +24,12 @@ pub proof fn an_exact_fridge_is_never_faulted(review: Review) {
   require review.is_complete() and is_restored(review.answer, review.party.original())
   claim every act in review.party.acts { review.outcome(act.dance) == :undone }
   claim review.false_alarms() == 0
-  claim if review.party.tries_both_memories() { review.recall().reading() == :places_and_groups }
+  claim if review.party.tries_both_memories() and review.party.has_moved_something() {
+    review.recall().reading() == :places_and_groups
+  }
+
+  prove review.spoiled() == 0
+  prove if review.party.has_moved_something() { review.put_right() > 0 }
 }
 
 // Keeping each group together is enough for "groups", whatever the order and whatever the shelf.
@@ -106,6 +111,21 @@ pub proof fn places_take_a_better_fridge(review: Review) {
   require review.right_kinds_in(review.answer) <= review.right_kinds_in(review.party.scrambled())
   claim review.recall().places.caught == 0
   claim review.recall().reading() is :groups_only | :neither
+
+  gains_less_losses(
+    range_list(0, review.fridge.size()),
+    spot => review.party.scrambled().at(spot)?.kind == review.party.original().at(spot)?.kind,
+    spot => review.answer.at(spot)?.kind == review.party.original().at(spot)?.kind,
+  )
+  prove review.spoiled() >= review.put_right()
+}
+
+proof fn gains_less_losses(spots: [Int], was_right: fn(Int) -> Bool, is_now: fn(Int) -> Bool) {
+  claim spots.count(is_now) - spots.count(was_right)
+    == spots.count(it => is_now(it) and not was_right(it))
+      - spots.count(it => was_right(it) and not is_now(it))
+
+  if spots.size > 0 { gains_less_losses(spots[1..], was_right, is_now) }
 }
 
 pub proof fn twins_are_judged_alike(review: Review, traded: Kitchen, a: Int, b: Int) {
@@ -115,6 +135,7 @@ pub proof fn twins_are_judged_alike(review: Review, traded: Kitchen, a: Int, b: 
   claim every spot in 0..review.fridge.size() { other.mark(spot) == review.mark(spot) }
   claim every mark: Mark { other.count(mark) == review.count(mark) }
   claim other.false_alarms() == review.false_alarms()
+  claim other.spoiled() == review.spoiled() and other.put_right() == review.put_right()
   claim every act in review.party.acts { other.outcome(act.dance) == review.outcome(act.dance) }
   claim other.recall() == review.recall()
   claim other.recall().reading() == review.recall().reading()
