@@ -18,7 +18,7 @@ table Spot | number: Int {
 }
 
 // `fill` carries something into the first gap, so that most steps are allowed.
-type Step = carry(Spot, Spot) | fill(Spot) | turn(Spot) | undo | mend
+type Step = carry(Spot, Spot) | fill(Spot) | turn(Spot) | undo | mend | reload
 
 type Steps = List<Step> where it.size <= 12
 
@@ -73,6 +73,7 @@ fn play(steps: [Step]) -> Int {
       :fill(from) => model.carry(tab, from.number, model.gap())
       :turn(at) => model.turn(tab, at.number)
       :mend => model.mend(tab)
+      :reload => tab.reload()
       :undo => {
         tab.press("ctrl+z")
         if model.past.pop() is some(before) { model.now = before }
@@ -106,6 +107,12 @@ fn play(steps: [Step]) -> Int {
 test "the page agrees with a plain model, from the scramble to what's saved" (steps: Steps) {
   set_time_limit(10m)
   _ = play(steps)
+}
+
+test "a reload after every step changes nothing" {
+  set_time_limit(2m)
+  steps = [Step.fill(:twin), :turn(:carrot), :undo, :undo, :undo] + List.filled(7, Step.mend)
+  expect play(steps.flat_map(step => [step, :reload])) == 3
 }
 
 test "a round that's played with slips and undos can end with any number of stars" {
