@@ -13,7 +13,6 @@ It's HTML and SVG, written in Stet. Stet's pages are experimental, and this one 
 ## Questions for the owner
 
 1. **Should moves that are spent on identical items be free?** Twins that end up in each other's places are never a mistake, but carrying them counts, so swapping two watermelons costs the third star. The alternative is not to count such moves.
-2. **Should a round survive a reload?** The page asks first once there's a move to lose, but a phone may reload without asking, and a fridge that has only been studied is dropped with no question. Reloading a shared link also shows the original again, and that round still counts. The alternative is to save the round in the tab.
 
 ## How to play
 
@@ -28,7 +27,14 @@ Every party has dances that keep the groups whole, such as two sauces swapping o
 
 A spot is *spoiled* if it held the right kind of thing when the door reopened, and doesn't at the end. It's *put right* if it didn't then, and does at the end. Facing doesn't matter to either. If you spoil at least as many spots as you put right, no dance that kept the groups counts as caught in that round's bar, its verdict or the notebook, though the fridge cam still shows that you undid it. Where that takes a catch away, the sentence under the verdict gives both numbers. Luck can still get past this: someone who keeps each group on its shelf, in a random order, is credited with places about one time in 40 on Monday, one in 18 on Tuesday, and under one in 200 on later nights.
 
-Stars and tallies are kept in the browser, and a party that you've played before isn't counted again. A round that's under way isn't kept, so once you've made a move, the page asks before you choose another night, reload or leave.
+Stars and tallies are kept in the browser, and a party that you've played before isn't counted again. Once you've made a move, the page asks before you choose another night, reload or leave.
+
+An unfinished round survives a reload of its tab, whether or not it came from a link.
+
+- While you're studying, you get the same fridge. Once you've pressed "Close the door", you come back to the open door after the party, with all of your moves, Undo back to the start and nothing in your hand. The original isn't shown.
+- A finished round isn't kept. Choosing a night, or opening a link to another party, replaces the kept round. Opening the page in that tab with no link, or a damaged one, goes on with it.
+- Each tab has its own round, and closing the tab may lose it. So a second tab can still show a link's original, and so can opening the link again once its round has been replaced.
+- If what was kept can't be read as a round, or has a move that isn't allowed, all of it is dropped, and the page starts as a new visit would. If the round can't be saved, play goes on, and a reload is then a new visit too.
 
 ## The rules that it keeps
 
@@ -49,6 +55,11 @@ The round (`kitchen`, `attempt`, `round`):
 - Undo gives back exactly one move, and the kitchen as it was before it, all the way to the start.
 - A round that's under way can be ended whenever the counter is clear, and never while it isn't.
 
+The kept round (`keeping`):
+
+- What's written down for an unfinished round reads back as the same party, with just the same moves. It comes back to be studied just when the door had never been closed, and otherwise to be tidied. Nothing is written down for a finished round.
+- Whatever is found in the tab, it never comes back as a finished round, with a move that isn't allowed, or as another party than the link's.
+
 The stars, marks and verdict (`attempt`, `recall`):
 
 - A fridge earns two stars or more just when every spot has the right kind of thing, facing the right way, and three just when that took no more than the stated moves. Any other earns one just when it has at most half as many wrong spots as the scramble had. Putting more spots right, or taking fewer moves, never costs a star.
@@ -60,7 +71,7 @@ The stars, marks and verdict (`attempt`, `recall`):
 The record (`record`, `round`):
 
 - Only a round that has ended is entered. Its night then has the better of its old stars and this round's, each tally grows by this round's, and the other nights are left alone. Finishing the same party again changes nothing.
-- Nothing but finishing a round, or the notebook's "Start afresh", writes to the browser's storage. The compiler checks that one, from the claims in `app`.
+- Stars and tallies only change by finishing a round, or by the notebook's "Start afresh". The compiler checks that nothing else writes to the browser's storage but `keeping.keep`, and that's proved to write only the tab's round.
 - "Start afresh" only forgets the record once the player has said yes to a question. The question's words are only tested.
 
 ### Checked on every deal
@@ -72,7 +83,7 @@ Each deal ends with a quick count of the work that it left (`fewest`), and is th
 
 ### Where the proofs stop
 
-They're about the rules' files, and about calls that return, so they don't say that dealing ever ends. They cover the `Round` that the page keeps, but not which of its functions a press calls, or anything that's drawn. They take the table of groceries as given, with its groups and what's lopsided.
+They're about the rules' files, and about calls that return, so they don't say that dealing ever ends. They cover the `Round` that the page holds, but not which of its functions a press calls, when it's saved and read back, or anything that's drawn. They take the table of groceries as given, with its groups and what's lopsided.
 
 ### Only tested
 
@@ -82,7 +93,9 @@ They're about the rules' files, and about calls that return, so they don't say t
 - In the same windows, the note holds all that it says, and the Turn button leaves the middle of every spot free.
 - In all four fridges, the keys reach every spot and every tooltip, before, during and after the tidying.
 - Identical groceries are drawn alike, and different ones aren't, nor is a lopsided one once it has turned. That's judged by where a picture's parts are, and not by its colors.
-- The page itself: clicks, drags, touch, keys, the two films, links, saving, the questions before starting afresh or leaving a round, and the figures that it shows. Generated rounds are played on it by keyboard, and compared with a plain model from the scramble to what's saved.
+- The page itself: clicks, drags, touch, keys, the two films, links, saving, reloading at any point of a round, the questions before starting afresh or leaving a round, and the figures that it shows. Generated rounds are played on it by keyboard, with reloads, and compared with a plain model from the scramble to what's saved.
+
+That a round is kept again when Back brings its page out of the browser's cache was only tried by hand.
 
 ## The code
 
@@ -90,7 +103,7 @@ It's all in site/src.
 
 | | |
 |-|-|
-| The rules, with no vars or views | `groceries`, `kitchen` (moves), `fridges` (stocking), `party` (a scramble and its way back), `nights` (choosing the dances), `fewest` (why there's no shortcut), `attempt` (moves, undo and stars), `recall`, `record`, `round`, `layout`, `aiming`, `words` |
+| The rules, with no vars or views | `groceries`, `kitchen` (moves), `fridges` (stocking), `party` (a scramble and its way back), `nights` (choosing the dances), `fewest` (why there's no shortcut), `attempt` (moves, undo and stars), `recall`, `record`, `round`, `keeping` (a round across a reload), `layout`, `aiming`, `words` |
 | Their longer proofs | `proofs/` |
 | The state | `game`, `hand`, `replay` |
 | The picture | `scene`, `appliance`, `festivities`, `spots`, `art/` |
@@ -100,4 +113,5 @@ It uses Stet's look, icons, dialog, tabs, toasts, tooltips, shortcuts, and the d
 
 - extra/sortable's lists, which close up round a drop, where a fridge has fixed spots and gaps.
 - extra/undo, whose history is private, so that no claim can say what's in it. An attempt keeps its own list of moves instead.
+- `storage.slot` for the kept round, since a save that fails has to remove the earlier one, and a finished round is removed too. The record does use a slot.
 - extra/data_table, since the three tally bars have nothing to sort or filter.

@@ -7,6 +7,7 @@ import widgets/tooltips
 import ./extras { Extras }
 import ./game
 import ./hand
+import ./keeping
 import ./panel { Panel }
 import ./record
 import ./round
@@ -16,8 +17,8 @@ import ./week { Week }
 const config = site.Config { base: "./" }
 
 // The saved record only changes when a round is entered in it, or when the player starts afresh
-// from the notebook, which takes a yes.
-claim never uses Storage.set except [game.finish, game.forget]
+// from the notebook, which takes a yes. `keeping.keep` claims that it only writes the tab's round.
+claim never uses Storage.set except [game.finish, game.forget, keeping.keep]
 claim never uses record.Record.add except [round.Round.enter_in]
 claim never uses game.forget except [extras.Notebook]
 claim before game.forget() { dialog.confirm returned true }

@@ -1,6 +1,7 @@
 // The round that's being played.
 import router
 import storage
+import ./keeping
 import ./kitchen { Move }
 import ./nights { Night, Ticket }
 import ./record { Record }
@@ -13,7 +14,8 @@ const party_time = 2600ms
 live saved = storage.slot("fridge-party", Record {})
 pub live record = @saved.value
 
-var round = Round(linked_ticket() else random_ticket(@record.next_night()))
+var round = keeping.resume(linked_ticket())
+  else Round(linked_ticket() else random_ticket(@record.next_night()))
 
 // Whether the round that has just ended was a party that had been played before.
 pub var was_repeat = false
@@ -32,6 +34,17 @@ fn linked_ticket() -> Ticket? { Ticket.parse(try router.query("party")) }
 
 fn random_ticket(night: Night) -> Ticket {
   Ticket { night, seed: u32(Random.below(1_000_000_000)) }
+}
+
+task keep_the_round {
+  restart on @round
+
+  loop {
+    keeping.keep(@round)
+
+    // Back can bring this page out of the browser's cache, after another has kept its own round.
+    await Window.wait_for(["pageshow"])
+  }
 }
 
 pub fn begin(night: Night) {

@@ -1,7 +1,8 @@
 import sim { always }
-import test_tabs { BrowserTab, css, open_tab, wait }
+import test_tabs { BrowserTab, css, open_blank_tab, open_tab, wait }
 import ./playing {
-  carry_by_key, drawn, finish, move_count, open_scrambled, scrambled, spot, swap_by_key,
+  carry_by_key, drawn, finish, monday, move_count, open_scrambled, original, scrambled,
+  sit_out_the_party, spot, swap_by_key,
 }
 
 with test_tabs
@@ -76,4 +77,124 @@ test "wherever a round came from, and whenever it's reloaded, it goes on with th
   if time == 0s { tab.reload() }
   always(() => drawn(tab) != studied, () => tab.reload())
   expect drawn(tab) == drawn(friend) and move_count(tab) == "0 moves"
+}
+
+// The tab has three stars from an earlier Monday, and has made one move in this one.
+fn open_with_a_record() -> BrowserTab {
+  tab = open_blank_tab()
+  tab.store(:local, "fridge-party", old_record)
+  tab.visit(monday)
+  sit_out_the_party(tab)
+  carry_by_key(tab, 0, 12)
+  tab
+}
+
+const old_record =
+  `{"best":{"monday":3},"recall":{"places":{"caught":1,"total":1}},"played":["monday-7"]}`
+
+fn is_studying(tab: BrowserTab, night: Str) -> Bool {
+  tab.is_visible("Take a good look") and tab.texts(css(".night"))[0].starts_with(night)
+}
+
+test "a link to another party replaces the kept round, and leaves the record alone" {
+  tab = open_with_a_record()
+  tab.visit("/?party=friday-2")
+  friday = drawn(tab, spots: 23)
+  expect is_studying(tab, "Friday") and friday == drawn(open_tab("/?party=friday-2"), spots: 23)
+  tab.visit("/")
+  expect drawn(tab, spots: 23) == friday
+  tab.visit(monday)
+  expect is_studying(tab, "Monday") and drawn(tab) == original
+  expect tab.stored(:local, "fridge-party") == old_record
+}
+
+test "opening the same link again, or the page with no link, goes on with the round" {
+  tab = open_with_a_record()
+  tab.visit(each(monday, "/"))
+  expect move_count(tab) == "1 move" and drawn(tab).ends_with("butter - -")
+}
+
+test "if what was kept is damaged, the page starts as a new visit would" {
+  tab = open_with_a_record()
+  tab.store(
+    :session,
+    key,
+    each("\{", `{"party":"monday-1","has_closed_door":true,"moves":[{"turn":0}]}`),
+  )
+  tab.reload()
+  expect is_studying(tab, "Monday") and drawn(tab) == original
+  tab.store(:session, key, "\{")
+  tab.visit("/")
+  expect is_studying(tab, "Tuesday") and tab.stored(:local, "fridge-party") == old_record
+}
+
+test "one flaw in what was kept drops all of it" {
+  sound = `{"party":"monday-1","has_closed_door":true,"moves":[{"carry":[0,12]},{"turn":8}]}`
+  expect read_back(sound, none)?.attempt.made == [Move.carry(0, 12), :turn(8)]
+
+  (part, flaw) = each(
+    ("}]}", "}]"),
+    ("monday", "caturday"),
+    ("true", "false"),
+    (`"has_closed_door":true,`, ""),
+    ("moves", "mover"),
+    ("turn", "toss"),
+    (":8", ":3"),  // The jam can't be turned.
+    (":8", ":0"),  // The butter has gone from there.
+    (":8", ":8.5"),
+    (":8", ":-1"),
+    (":8", ":9223372036854775807"),
+    ("12]", "11]"),
+    ("12]", "15]"),
+    (",12]", "]"),
+  )
+  expect read_back(sound.replace(part, flaw), none) is none
+}
+
+test "a finished round isn't kept, and isn't counted again" {
+  set_time_limit(2m)
+  tab = open_scrambled()
+  restore_by_key(tab)
+  swap_by_key(tab, 6, 7)
+  tab.reload()
+  finish(tab)
+  expect tab.name_of(css(".score .stars")) == "2 of 3 stars" and tab.is_visible("12 of 12")
+  notice = "You've played this very fridge before, so it isn't added to your record."
+  expect tab.is_visible("You remember actual places") and not tab.is_visible(notice)
+  expect tab.stored(:session, key) is none
+
+  tab.reload()
+  expect is_studying(tab, "Monday") and drawn(tab) == original
+  sit_out_the_party(tab)
+  restore_by_key(tab)
+  finish(tab)
+  expect tab.is_visible(notice)
+  tab.click("Your memory so far")
+  expect tab.is_visible("You've tidied up after 1 party, and have 2 of the week's 21 stars.")
+}
+
+test "each tab has its own round" {
+  (first, second) = (open_scrambled(), open_scrambled())
+  carry_by_key(first, 0, 12)
+  carry_by_key(second, 1, 14)
+  expect is_studying(open_tab("/"), "Monday")
+  first.reload()
+  second.reload()
+  expect drawn(first).ends_with("butter - -") and drawn(second).ends_with("- - milk")
+}
+
+test "when saving fails, play goes on, and a reload doesn't bring back an earlier state" {
+  tab = open_scrambled()
+  carry_by_key(tab, 0, 12)
+  tab.set_storage_full(true)
+  carry_by_key(tab, 1, 0)
+  expect move_count(tab) == "2 moves" and tab.texts(css("[role=alert]")).all(it => it.is_empty())
+  has_room_again = each(false, true)
+  if has_room_again {
+    tab.set_storage_full(false)
+    carry_by_key(tab, 12, 1)
+  }
+
+  tab.reload()
+  expect if has_room_again { move_count(tab) == "3 moves" } else { is_studying(tab, "Monday") }
 }

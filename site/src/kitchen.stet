@@ -1,4 +1,5 @@
 // Where everything is at one moment, and the two moves that can change that.
+import json { Json }
 import ./groceries { Item, Kind }
 
 pub const counter_size = 3
@@ -9,6 +10,7 @@ pub type Kitchen { pub readonly spots: List<Item?> }
   claim @spots.size >= counter_size
 
 pub type Move = carry(from: Int, to: Int) | turn(spot: Int)
+Move is Json
 
 // A full fridge, and an empty counter.
 pub fn Kitchen.new(items: [Item]) -> Kitchen {
@@ -153,6 +155,16 @@ pub proof fn one_more_move(start: Kitchen, moves: [Move], last: Move) {
 
   if moves.first() is some(first) and start.after(first) is some(next) {
     one_more_move(next, moves[1..], last)
+  }
+}
+
+// If all of the moves are allowed, so are the first few.
+pub proof fn every_start_is_allowed(start: Kitchen, moves: [Move], count: Int) {
+  require 0 <= count <= moves.size
+  claim played(start, moves) is none or played(start, moves[..count]) is not none
+
+  if count > 0 and start.after(moves[0]) is some(next) {
+    every_start_is_allowed(next, moves[1..], count - 1)
   }
 }
 

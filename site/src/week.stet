@@ -11,7 +11,7 @@ const question = "Leave this fridge as it is?"
 
 live has_moves_to_lose = game.phase == :restoring and game.attempt.moves() > 0
 
-// A round isn't saved, so a reload or another address would end it too.
+// Another address can end the round too, and so can a reload if the round couldn't be kept.
 task guard_the_round {
   run while @has_moves_to_lose
 

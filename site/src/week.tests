@@ -68,7 +68,7 @@ test "leaving a half-tidied fridge asks first" {
   expect tab.count(css(".grocery")) == 24 and tab.count(css(".lifted")) == 0
 }
 
-test "a reload asks before it throws away a half-tidied fridge" {
+test "a reload of a half-tidied fridge asks first" {
   tab = open_scrambled()
   carry(tab, 0, 12)
   tab.reload()
