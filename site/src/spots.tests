@@ -31,6 +31,32 @@ test "a drop on a taken spot, or on the wall, is no move" {
   expect drawn(tab) == scrambled and move_count(tab) == "0 moves" and tab.count(css(".lifted")) == 0
 }
 
+// Drags the butter to the middle of `target`, with a finger or with the mouse.
+fn drag_butter(tab: BrowserTab, target: Str, is_finger: Bool) {
+  if not is_finger { return tab.drag(spot(0), target) }
+  box = tab.bounding_box(target)
+  tab.finger_down(spot(0), 30.0, 30.0)
+  tab.finger_move(target, box.width / 2.0, box.height / 2.0)
+  tab.finger_up()
+}
+
+test "on a phone, a drop on the note is no move, and one on the drawer reaches the counter" {
+  set_time_limit(2m)
+  (tab, is_finger) = (open_blank_tab(), each(true, false))
+  if is_finger { tab.add_touch_screen() }
+  tab.resize(390, 844)
+  tab.visit(monday)
+  sit_out_the_party(tab)
+  for target in [css(".remark"), "That's how it was"] {
+    drag_butter(tab, target, is_finger)
+    expect drawn(tab) == scrambled and move_count(tab) == "0 moves"
+    expect tab.is_visible("Put it all back") and tab.count(css(".lifted")) == 0
+  }
+
+  drag_butter(tab, css("svg > rect.enamel:first-of-type"), is_finger)
+  expect drawn(tab) == butter_on_counter and move_count(tab) == "1 move"
+}
+
 test "a drop on a taken part of the counter finds the nearest free part" {
   tab = open_scrambled()
   carry(tab, 0, 12)
