@@ -10,6 +10,18 @@ pub data Point { x: Int, y: Int }
 
 // The spot where something that's dragged from `from` would land. Anywhere on the counter will do.
 pub fn target(fridge: Fridge, kitchen: Kitchen, from: Int, point: Point) -> Int? {
+  spec picture = layout.scene(fridge)
+  spec is_in_picture = 0 <= point.x < picture.width and 0 <= point.y < picture.height
+  claim is_in_picture or result is none
+
+  // Under the fridge, it finds the counter whenever there's room there.
+  claim if is_in_picture and point.y > layout.cabinet(fridge).bottom() {
+    match result {
+      some(spot) => spot >= fridge.size() and (kitchen.is_free(spot) or spot == from)
+      none => every spot in fridge.size()..kitchen.spots.size { not kitchen.is_free(spot) }
+    }
+  }
+
   if point.y > layout.cabinet(fridge).bottom() {
     resting =
       kitchen.all_spots()[fridge.size()..].filter(spot => kitchen.is_free(spot) or spot == from)

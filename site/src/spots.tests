@@ -57,6 +57,27 @@ test "on a phone, a drop on the note is no move, and one on the drawer reaches t
   expect drawn(tab) == butter_on_counter and move_count(tab) == "1 move"
 }
 
+test "a drag aims at a spot from just inside each edge of the picture, and at none from outside" {
+  set_time_limit(2m)
+  tab = open_scrambled()
+  (width, height) = each((820, 1180), (1280, 800), (2560, 1080))
+  tab.resize(width, height)
+  (picture, first) = (tab.bounding_box(css(".spots")), tab.bounding_box(spot(0)))
+  start_dragging(tab, 0, 0)
+  (beside, above) =
+    (first.y + first.height / 2.0 - picture.y, first.x + first.width / 2.0 - picture.x)
+  for inset in [1.0, -1.0] {
+    (right, bottom, low) = (picture.width - inset, picture.height - inset, picture.height * 0.8)
+    for (x, y) in [(inset, beside), (above, inset), (inset, low), (right, low), (above, bottom)] {
+      tab.point_at(css(".spots"), x, y)
+      expect tab.count(css(".aimed")) == if inset > 0.0 { 1 } else { 0 }
+    }
+  }
+
+  tab.pointer_up()
+  expect drawn(tab) == scrambled and move_count(tab) == "0 moves"
+}
+
 test "a drop on a taken part of the counter finds the nearest free part" {
   tab = open_scrambled()
   carry(tab, 0, 12)
