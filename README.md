@@ -17,6 +17,7 @@ It's HTML and SVG, written in Stet. Stet's pages are experimental, and this one 
 ## How to play
 
 - Drag something to an empty spot, or tap it and then the spot. The fridge is full, so rest things on the counter, which holds three. A swap takes three moves, and a ring of three takes four.
+- Inside the picture, a drop anywhere under the fridge's shelves means the counter. A drop outside it, such as on the title or the note, is no move, even where the worktop is drawn on across the window.
 - Lopsided things, such as the milk, can also be turned around, which is one move. Undo gives a move back.
 - On a keyboard, the arrows go from spot to spot, Enter picks up and puts down, T turns, Escape lets go and Ctrl+Z undoes. Before and after the tidying, the arrows name each grocery, as pointing at it does.
 - Once the counter is clear, press "That's how it was". An exact fridge earns two stars, or three within the stated number of moves. Clearing half of the mess earns one.
@@ -48,10 +49,11 @@ The party (`party`, `nights`, `fridges`, `layout`):
 - A spot holds one item at most. In all four fridges, no two spots overlap, and each is inside the picture.
 - A party's code, which is what a link and the record hold, reads back as that party and no other.
 
-The round (`kitchen`, `attempt`, `round`):
+The round (`kitchen`, `attempt`, `round`, `aiming`):
 
 - An attempt starts from this party's scramble. Nothing moves until the door has reopened, or after the round has ended.
 - Anything can be carried to any empty spot, and anything lopsided can be turned. That counts as one move, and changes nothing else. Any other move is refused, and changes nothing.
+- A drop at a point outside the picture aims at no spot. One inside it, under the fridge, aims at the counter whenever that has room. Finding the pointer's point in the picture is only tested.
 - Undo gives back exactly one move, and the kitchen as it was before it, all the way to the start.
 - A round that's under way can be ended whenever the counter is clear, and never while it isn't.
 

@@ -22,6 +22,7 @@ pub fn target(fridge: Fridge, kitchen: Kitchen, from: Int, point: Point) -> Int?
     }
   }
 
+  if not layout.scene(fridge).holds(point.x, point.y) { return none }
   if point.y > layout.cabinet(fridge).bottom() {
     resting =
       kitchen.all_spots()[fridge.size()..].filter(spot => kitchen.is_free(spot) or spot == from)

@@ -16,6 +16,8 @@ pub fn Area.right(self) -> Int { @x + @width }
 pub fn Area.bottom(self) -> Int { @y + @height }
 pub fn Area.middle(self) -> Int { @x + @width / 2 }
 
+pub fn Area.holds(self, x: Int, y: Int) -> Bool { @x <= x < @right() and @y <= y < @bottom() }
+
 pub fn Area.inset(self, by: Int) -> Area {
   Area { x: @x + by, y: @y + by, width: @width - 2 * by, height: @height - 2 * by }
 }

@@ -27,8 +27,8 @@ fn follow() {
   box = page.rect(".spots") else return
   scale = F64(layout.scene(game.fridge).width) / box.width
   hand.drag_to(Point {
-    x: ((@drag.pointer.x - box.x) * scale).to_int_clamped(-9999, 9999),
-    y: ((@drag.pointer.y - box.y) * scale).to_int_clamped(-9999, 9999),
+    x: ((@drag.pointer.x - box.x) * scale).floor().to_int_clamped(-9999, 9999),
+    y: ((@drag.pointer.y - box.y) * scale).floor().to_int_clamped(-9999, 9999),
   })
 }
 

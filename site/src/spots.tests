@@ -33,11 +33,16 @@ test "a drop on a taken spot, or on the wall, is no move" {
 
 // Drags the butter to the middle of `target`, with a finger or with the mouse.
 fn drag_butter(tab: BrowserTab, target: Str, is_finger: Bool) {
-  if not is_finger { return tab.drag(spot(0), target) }
   box = tab.bounding_box(target)
-  tab.finger_down(spot(0), 30.0, 30.0)
-  tab.finger_move(target, box.width / 2.0, box.height / 2.0)
-  tab.finger_up()
+  if is_finger {
+    tab.finger_down(spot(0), 30.0, 30.0)
+    tab.finger_move(target, box.width / 2.0, box.height / 2.0)
+    tab.finger_up()
+  } else {
+    start_dragging(tab, 0, 0)
+    tab.point_at(target, box.width / 2.0, box.height / 2.0)
+    tab.pointer_up()
+  }
 }
 
 test "on a phone, a drop on the note is no move, and one on the drawer reaches the counter" {
