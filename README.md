@@ -10,15 +10,12 @@ There are seven nights, from 12 groceries to 24, and each deals a new fridge eve
 
 It's HTML and SVG, written in Stet. Stet's pages are experimental, and this one has only been tried in Chromium.
 
-## Questions for the owner
-
-1. **Should moves that are spent on identical items be free?** Twins that end up in each other's places are never a mistake, but carrying them counts, so swapping two watermelons costs the third star. The alternative is not to count such moves.
-
 ## How to play
 
 - Drag something to an empty spot, or tap it and then the spot. The fridge is full, so rest things on the counter, which holds three. A swap takes three moves, and a ring of three takes four.
 - Inside the picture, a drop anywhere under the fridge's shelves means the counter. A drop outside it, such as on the title or the note, is no move, even where the worktop is drawn on across the window.
 - Lopsided things, such as the milk, can also be turned around, which is one move. Undo gives a move back.
+- Identical things in each other's places are never a mistake. But every carry is a move, so swapping them can cost the third star.
 - On a keyboard, the arrows go from spot to spot, Enter picks up and puts down, T turns, Escape lets go and Ctrl+Z undoes. Before and after the tidying, the arrows name each grocery, as pointing at it does.
 - Once the counter is clear, press "That's how it was". An exact fridge earns two stars, or three within the stated number of moves. Clearing half of the mess earns one.
 

@@ -104,7 +104,9 @@ view Rules(on.close) {
       <li>
         "Put everything back. Things only go into empty spots, so rest one on the counter to make room. Carrying something is a move, and so is turning it around."
       </li>
-      <li>"Identical things can go in each other's places."</li>
+      <li>
+        "Identical things in each other's places are never a mistake. But every carry is a move, so swapping them can cost the third star."
+      </li>
     </ol>
     <p>
       "An exact fridge earns two stars, or three within the stated number of moves. Clearing half of the mess earns one."

@@ -46,3 +46,10 @@ test "keys don't reach the fridge while the rules are open" {
   tab.click("Back to the fridge")
   expect playing.move_count(tab) == "7 moves" and tab.count(css("dialog")) == 0
 }
+
+test "the rules say what swapping identical things can cost" {
+  tab = open_tab("/")
+  tab.click("How to play")
+  expect tab.texts(css("dialog ol li")).last()
+    == "Identical things in each other's places are never a mistake. But every carry is a move, so swapping them can cost the third star."
+}
