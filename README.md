@@ -2,7 +2,7 @@
 
 The groceries dance whenever the door shuts. Study a full fridge, close the door, and then put everything back from memory in as few moves as you can. Afterward you see the original, a fridge cam of what they got up to, and whether you remember actual places or just that the sauces were somewhere together.
 
-There are seven nights, from 12 groceries to 24, and each deals a new fridge every time. The share button copies a link to the very same fridge and party.
+There are seven nights, from 12 groceries to 24, and an encore that practices your weakest memory. Each deals a new fridge every time. The share button copies a link to the very same fridge and party.
 
     stet run            # serves it at http://127.0.0.1:8080
     stet release        # writes a static site to site/dist, which works in any folder
@@ -25,14 +25,37 @@ Every party has dances that keep the groups whole, such as two sauces swapping o
 
 A spot is *spoiled* if it held the right kind of thing when the door reopened, and doesn't at the end. It's *put right* if it didn't then, and does at the end. Facing doesn't matter to either. If you spoil at least as many spots as you put right, no dance that kept the groups counts as caught in that round's bar, its verdict or the notebook, though the fridge cam still shows that you undid it. Where that takes a catch away, the sentence under the verdict gives both numbers. Luck can still get past this: someone who keeps each group on its shelf, in a random order, is credited with places about one time in 40 on Monday, one in 18 on Tuesday, and under one in 200 on later nights.
 
-Stars and tallies are kept in the browser, and a party that you've played before isn't counted again. Once you've made a move, the page asks before you choose another night, reload or leave.
+Stars and tallies are kept in the browser, and a party that you've played before isn't counted again. Once you've made a move, the page asks before you choose another night or an encore, reload or leave.
 
 An unfinished round survives a reload of its tab, whether or not it came from a link.
 
 - While you're studying, you get the same fridge. Once you've pressed "Close the door", you come back to the open door after the party, with all of your moves, Undo back to the start and nothing in your hand. The original isn't shown.
-- A finished round isn't kept. Choosing a night, or opening a link to another party, replaces the kept round. Opening the page in that tab with no link, or a damaged one, goes on with it.
+- A finished round isn't kept. Choosing a night or an encore, or opening a link to another party, replaces the kept round. Opening the page in that tab with no link, or a damaged one, goes on with it.
 - Each tab has its own round, and closing the tab may lose it. So a second tab can still show a link's original, and so can opening the link again once its round has been replaced.
 - If what was kept can't be read as a round, or has a move that isn't allowed, all of it is dropped, and the page starts as a new visit would. If the round can't be saved, play goes on, and a reload is then a new visit too.
+
+### The encore
+
+"Encore" is an eighth choice beside the nights, and is always open. Sunday's results lead on to it, and an encore's to another. A new visit opens one if your last counted party was one.
+
+An encore has a level and an aim: *places* (dances that keep groups), *groups* (dances that break them) or *turns*.
+
+| Level | 1 | 2 | 3 | 4 | 5 | 6 | 7 | 8 |
+|-|-|-|-|-|-|-|-|-|
+| Groceries | 12 | 12 | 16 | 16 | 20 | 20 | 24 | 24 |
+| Dances of the aimed kind | 2 | 3 | 3 | 4 | 4 | 5 | 5 | 6 |
+| Dances of each other kind | 1 | 1 | 1 | 1 | 2 | 2 | 2 | 2 |
+
+- Which dances they are varies from deal to deal, with one line dance at most. Otherwise an encore is played, judged, filmed and kept as a night is. It's counted once, and adds to your tallies, but not to the week's 21 stars.
+- You start at level 1. When an encore is counted, two or three stars take you up one, none takes you down one, and one leaves you there, always within 1 to 8. Only an encore of the level that you have when you finish it does this. Every encore's results say what your level is now.
+- The notebook's "Lately" has your last ten counted parties, newest first, and the bars summed over them. As everywhere, the bar for turns is left out while nothing has turned.
+- Your next encore aims at the Lately bar with the smallest share caught. A bar with nothing to catch is passed over, and ties go to places, then groups. With no recent parties, it's places.
+- "Start afresh" also resets your level and Lately. A record from before there were encores opens at level 1, with Lately empty.
+- Once an encore is dealt, nothing that happens to your record changes its party.
+
+### Links
+
+A night's link is like `?party=monday-17`, and an encore's is like `?party=encore-3-turns-17`: level, aim, number. Either opens the same party for everyone, whatever their record. A link that names no party, even an empty `?party=`, says so in a short message, and then the page opens as it would with no link.
 
 ## The rules that it keeps
 
