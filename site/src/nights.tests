@@ -21,6 +21,30 @@ test "a ticket deals the party that it always has" {
     == [[5], [14], [12, 8, 13, 9, 15, 11, 14, 10], [22, 0], [21, 2, 16], [19, 18]]
 }
 
+fn describe(party: Party) -> Text {
+  items =
+    party.original().spots.filter_map(held => held.map(item => "{item.kind.name}{item.is_turned}"))
+  dances = party.acts.map(act => act.dance.step.name + act.dance.spots.map(it => "{it}").join(","))
+  (items + dances).join(" ")
+}
+
+// A checksum of the fridges and dances of 300 deals.
+fn fingerprint(night: Night) -> Int {
+  var sum = 0
+  for number in 0..300 {
+    party = Ticket { night, seed: u32(number * 7919) }.party()
+    for byte in describe(party).bytes { sum = (sum * 31 + byte) % 1_000_000_007 }
+  }
+
+  sum
+}
+
+test "every night deals the parties that it always has" {
+  set_time_limit(2m)
+  expect Night.all.map(fingerprint)
+    == [401319343, 849929281, 25476515, 220077705, 790196832, 471013441, 692265041]
+}
+
 test "a damaged code is refused" {
   for code in ["", "monday", "monday-", "someday-4", "monday--4", "monday-4294967296", "monday-x"] {
     expect Ticket.parse(code) is none
