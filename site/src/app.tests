@@ -21,6 +21,11 @@ test "a damaged link gets an ordinary Monday" {
   expect tab.is_visible("Monday · A quiet get-together") and tab.count(css(".grocery")) == 12
 }
 
+test "a link opens an encore, whose note names its level and aim" {
+  tab = open_tab("/?party=encore-3-turns-17")
+  expect tab.is_visible("Encore · Level 3, aimed at turns") and tab.count(css(".grocery")) == 16
+}
+
 test "pointing at a grocery names it" {
   tab = open_tab(monday)
   tab.hover(role(:img, "shelf 2, spot 2: beet jar"))

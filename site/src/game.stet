@@ -3,7 +3,7 @@ import router
 import storage
 import ./keeping
 import ./kitchen { Move }
-import ./nights { Night, Ticket }
+import ./nights { Occasion, Ticket }
 import ./record { Record }
 import ./round { Round }
 
@@ -15,7 +15,7 @@ live saved = storage.slot("fridge-party", Record {})
 pub live record = @saved.value
 
 var round = keeping.resume(linked_ticket())
-  else Round(linked_ticket() else random_ticket(@record.next_night()))
+  else Round(linked_ticket() else random_ticket(:night(@record.next_night())))
 
 // Whether the round that has just ended was a party that had been played before.
 pub var was_repeat = false
@@ -24,7 +24,7 @@ pub live ticket = @round.ticket
 pub live phase = @round.phase
 pub live party = @round.party
 pub live attempt = @round.attempt
-pub live fridge = @ticket.night.fridge
+pub live fridge = @ticket.occasion.fridge()
 pub live kitchen = @round.kitchen()
 pub live review = @round.review()
 pub live stars = @round.stars()
@@ -32,8 +32,8 @@ pub live can_undo = @round.can_undo()
 
 fn linked_ticket() -> Ticket? { Ticket.parse(try router.query("party")) }
 
-fn random_ticket(night: Night) -> Ticket {
-  Ticket { night, seed: u32(Random.below(1_000_000_000)) }
+fn random_ticket(occasion: Occasion) -> Ticket {
+  Ticket { occasion, seed: u32(Random.below(1_000_000_000)) }
 }
 
 task keep_the_round {
@@ -47,9 +47,9 @@ task keep_the_round {
   }
 }
 
-pub fn begin(night: Night) {
+pub fn begin(occasion: Occasion) {
   close_door.stop()
-  @round = Round(random_ticket(night))
+  @round = Round(random_ticket(occasion))
 }
 
 pub action close_door() {

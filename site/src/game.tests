@@ -1,5 +1,6 @@
 import json
 import test_tabs { BrowserTab, css }
+import ./nights { Night }
 import ./playing { drawn, move_count, open_scrambled, original, scrambled, spot }
 
 with test_tabs

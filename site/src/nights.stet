@@ -1,9 +1,11 @@
-// The week's seven parties, and how a number becomes one of them.
+// The week's seven nights, and how a number becomes the party of a night or an encore.
 import random { Rng }
 import ./attempt { is_restored }
+import ./encores { Aim, Encore, Level }
 import ./fewest { has_no_shortcut, is_tight }
 import ./fridges { Fridge }
 import ./party { Dance, Party, Step }
+import ./recall { gives_nothing_away }
 
 pub table Night | label: Str  | title: Str                | fridge: Fridge {
   monday        | "Monday"    | "A quiet get-together"    | :compact
@@ -29,14 +31,60 @@ table program(night: Night) -> List<Step> {
 
 pub fn Night.next(self) -> Night? { Night.all.get(Int(self) + 1) }
 
-// The same night and seed always give the same party, so this is all that a link has to hold.
-pub data Ticket { night: Night, seed: u32 }
+pub type Occasion = night(Night) | encore(Encore)
 
-pub fn Ticket.code(self) -> Text { "{@night.name}-{@seed}" }
+pub fn Occasion.fridge(self) -> Fridge {
+  match self {
+    :night(night) => night.fridge
+    :encore(encore) => encore.fridge()
+  }
+}
+
+fn Occasion.program(self, edit rng: Rng) -> List<Step> {
+  claim @calls_for(result)
+
+  match self {
+    :night(night) => program(night)
+    :encore(encore) => encore.program(edit rng)
+  }
+}
+
+pub spec fn Occasion.calls_for(self, steps: [Step]) -> Bool {
+  match self {
+    :night(night) => steps == program(night)
+    :encore(encore) => encore.calls_for(steps)
+  }
+}
+
+// Each occasion has its own random numbers, so that two with the same seed aren't stocked alike.
+fn Occasion.stream(self) -> Int {
+  match self {
+    :night(night) => Int(night)
+    :encore(encore) => 10 * encore.level + Int(encore.aim)
+  }
+}
+
+// The same occasion and seed always give the same party, so this is all that a link has to hold.
+pub data Ticket { occasion: Occasion, seed: u32 }
+
+pub fn Ticket.code(self) -> Text {
+  match @occasion {
+    :night(night) => "{night.name}-{@seed}"
+    :encore(encore) => "encore-{encore.level}-{encore.aim.name}-{@seed}"
+  }
+}
 
 pub fn Ticket.parse(code: Str) -> Ticket? {
-  (night, some(seed)) = code.cut('-') else return none
-  Ticket { night: try Night.from_name(night), seed: try u32.of(try seed.to_int()) }
+  (name, some(rest)) = code.cut('-') else return none
+  if name == "encore" { return parse_encore(rest) }
+  Ticket { occasion: :night(try Night.from_name(name)), seed: try u32.of(try rest.to_int()) }
+}
+
+fn parse_encore(code: Str) -> Ticket? {
+  (level, some(rest)) = code.cut('-') else return none
+  (aim, some(seed)) = rest.cut('-') else return none
+  encore = Encore { level: try Level.of(try level.to_int()), aim: try Aim.from_name(aim) }
+  Ticket { occasion: :encore(encore), seed: try u32.of(try seed.to_int()) }
 }
 
 // A link opens the party that was shared, and the record never takes one party for another.
@@ -46,30 +94,35 @@ pub proof fn a_code_names_one_ticket(ticket: Ticket, other: Ticket) {
 }
 
 // The dances are chosen so that every party is tight. If a slip there made one that wasn't, it
-// would be thrown again, and never reach the player.
+// would be thrown again, and never reach the player. So is an encore whose dances move most of a
+// group to one shelf, where it would count as regrouped before anyone had touched it.
 pub fn Ticket.party(self) -> Party {
-  claim result.original().fridge_size() == @night.fridge.size()
+  claim result.original().fridge_size() == @occasion.fridge().size()
+  claim @occasion.calls_for(result.acts.map(act => act.dance.step))
   claim result.tries_both_memories()
   claim not is_restored(result.scrambled(), result.original())
   claim has_no_shortcut(result)
   claim result.has_moved_something()
+  claim gives_nothing_away(@occasion.fridge(), result)
 
-  var rng = random.stream(@seed, Int(@night))
+  var rng = random.stream(@seed, @occasion.stream())
   loop {
-    if throw_party(@night, edit rng) is some(party) and is_tight(party) { return party }
+    party = throw_party(@occasion, edit rng) else continue
+    if is_tight(party) and gives_nothing_away(@occasion.fridge(), party) { return party }
   }
 }
 
 // Returns none if the earlier dances happen to leave too few dancers for a later one.
-fn throw_party(night: Night, edit rng: Rng) -> Party? {
+fn throw_party(occasion: Occasion, edit rng: Rng) -> Party? {
   claim if result is some(thrown) {
-    thrown.original().fridge_size() == night.fridge.size()
-      and thrown.acts.map(act => act.dance.step) == program(night)
+    thrown.original().fridge_size() == occasion.fridge().size()
+      and occasion.calls_for(thrown.acts.map(act => act.dance.step))
   }
 
-  var party = Party(night.fridge.stock(edit rng))
-  for step in program(night) {
-    spots = try choose_spots(step, night.fridge, party, edit rng)
+  (fridge, steps) = (occasion.fridge(), occasion.program(edit rng))
+  var party = Party(fridge.stock(edit rng))
+  for step in steps {
+    spots = try choose_spots(step, fridge, party, edit rng)
 
     // allow(slow-guard): A dance has eight spots at most.
     party.dance(Dance { step, spots })

@@ -1,13 +1,14 @@
 import ./groceries { Group, Kind }
 import ./kitchen { Kitchen }
 
-expect Night.all.map(night => Ticket { night, seed: 1 }.party().par()) == [7, 8, 11, 12, 15, 17, 21]
+expect Night.all.map(night => Ticket { occasion: :night(night), seed: 1 }.party().par())
+  == [7, 8, 11, 12, 15, 17, 21]
 
 test "a ticket's code reads back" (ticket: Ticket) { expect Ticket.parse(ticket.code()) == ticket }
 
 // Links have been shared and parties recorded, so a ticket has to go on meaning what it did.
 test "a ticket deals the party that it always has" {
-  party = Ticket { night: :sunday, seed: 1 }.party()
+  party = Ticket { occasion: :night(:sunday), seed: 1 }.party()
   expect party.scrambled().spots
       .filter_map(held => held?.kind.name)
       .chunks(8)
@@ -29,10 +30,10 @@ fn describe(party: Party) -> Text {
 }
 
 // A checksum of the fridges and dances of 300 deals.
-fn fingerprint(night: Night) -> Int {
+fn fingerprint(occasion: Occasion) -> Int {
   var sum = 0
   for number in 0..300 {
-    party = Ticket { night, seed: u32(number * 7919) }.party()
+    party = Ticket { occasion, seed: u32(number * 7919) }.party()
     for byte in describe(party).bytes { sum = (sum * 31 + byte) % 1_000_000_007 }
   }
 
@@ -41,8 +42,32 @@ fn fingerprint(night: Night) -> Int {
 
 test "every night deals the parties that it always has" {
   set_time_limit(2m)
-  expect Night.all.map(fingerprint)
+  expect Night.all.map(night => fingerprint(:night(night)))
     == [401319343, 849929281, 25476515, 220077705, 790196832, 471013441, 692265041]
+}
+
+test "every encore deals the parties that it always has" {
+  set_time_limit(2m)
+  sums =
+    List.filled_by(8, i => Aim.all.sum(aim => fingerprint(:encore(Encore { level: i + 1, aim }))))
+  expect sums == [
+    1411052058, 1469790719, 219455973, 2464843596, 1826142324, 1392066796, 1862316647, 2002026670,
+  ]
+}
+
+test "an encore's code has its level, its aim and its number" {
+  ticket = Ticket { occasion: :encore(Encore { level: 3, aim: :turns }), seed: 17 }
+  expect ticket.code() == "encore-3-turns-17" and Ticket.parse("encore-3-turns-17") == ticket
+}
+
+test "a damaged encore's code is refused" {
+  for end in ["", "-1", "-1-turns", "-1-turns-", "-1-turns-1-1", "-1-turns-4294967296"] {
+    expect Ticket.parse("encore{end}") is none
+  }
+
+  for middle in ["0-places", "9-places", "-1-places", "2-jam", "places-2"] {
+    expect Ticket.parse("encore-{middle}-1") is none
+  }
 }
 
 test "a damaged code is refused" {
@@ -58,12 +83,25 @@ test "every party that's thrown is tight, and nearly every throw gives one" {
   night = Night.all[each(0..7)]
   var rng = random.new(2027), thrown = 0
   for _ in 0..300 {
-    party = throw_party(night, edit rng) else continue
-    expect is_tight(party)
+    party = throw_party(:night(night), edit rng) else continue
+    expect is_tight(party) and gives_nothing_away(night.fridge, party)
     thrown += 1
   }
 
   expect thrown >= 270
+}
+
+test "every encore that's thrown is tight, and one throw in five at least can be dealt" {
+  set_time_limit(2m)
+  encore = Encore { level: each(1..9), aim: Aim.all[each(0..3)] }
+  var rng = random.new(2027), dealt = 0
+  for _ in 0..300 {
+    party = throw_party(:encore(encore), edit rng) else continue
+    expect is_tight(party)
+    if gives_nothing_away(encore.fridge(), party) { dealt += 1 }
+  }
+
+  expect dealt >= 60
 }
 
 fn groups_in(kitchen: Kitchen, fridge: Fridge, zone: Int) -> List<Group> {
@@ -71,7 +109,7 @@ fn groups_in(kitchen: Kitchen, fridge: Fridge, zone: Int) -> List<Group> {
 }
 
 test "each dance, by itself, keeps or breaks the groups as it says" (ticket: Ticket) {
-  (fridge, party) = (ticket.night.fridge, ticket.party())
+  (fridge, party) = (ticket.occasion.fridge(), ticket.party())
   for act in party.acts {
     var alone = Party(party.original())
     alone.dance(act.dance)
@@ -130,7 +168,18 @@ fn can_sort(
 
 test "no shorter way back exists" {
   set_time_limit(2m)
-  party = Ticket { night: Night.all[each(0..7)], seed: u32(each(0..3)) }.party()
+  expect_no_shorter_way(Ticket { occasion: :night(Night.all[each(0..7)]), seed: u32(each(0..3)) })
+}
+
+// The search takes too long for the higher levels.
+test "no shorter way back exists from an encore of the first three levels" {
+  set_time_limit(2m)
+  encore = Encore { level: each(1..4), aim: Aim.all[each(0..3)] }
+  expect_no_shorter_way(Ticket { occasion: :encore(encore), seed: 0 })
+}
+
+fn expect_no_shorter_way(ticket: Ticket) {
+  party = ticket.party()
   (now, goal) = (kinds_in(party.scrambled()), kinds_in(party.original()))
   carries = party.par() - party.acts.count(is_turn)
   var seen = Set<(List<Kind?>, Int)>()

@@ -3,6 +3,7 @@ import icons { Icon }
 import ./game
 import ./hand
 import ./results { Results }
+import ./words
 
 live heading = match game.phase {
   :studying => "Take a good look"
@@ -20,7 +21,7 @@ table headline(stars: Int) -> Str {
 
 pub view Panel() {
   <section class="note light" aria-label="Tonight" tabindex="-1">
-    <p class="night">"{game.ticket.night.label} · {game.ticket.night.title}"</p>
+    <p class="night">{words.billing(game.ticket.occasion)}</p>
     <h2 aria-live="polite">{@heading}</h2>
     match game.phase {
       :studying => <Studying/>

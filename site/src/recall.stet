@@ -133,6 +133,12 @@ pub spec fn Review.has_caught(self, dance: Dance) -> Bool {
   }
 }
 
+// Someone who leaves the scramble as she finds it catches none of the party's dances.
+pub fn gives_nothing_away(fridge: Fridge, party: Party) -> Bool {
+  untouched = Review { fridge, party, answer: party.scrambled() }
+  party.acts.all(act => untouched.outcome(act.dance) == :missed)
+}
+
 spec fn Review.is_in_place(self, dance: Dance) -> Bool {
   every spot in dance.spots { @has_right_kind(spot) }
 }

@@ -89,13 +89,27 @@ test "when one of two milks has turned, it's how they look that counts, and not 
 }
 
 test "the original undoes every dance, and the scramble undoes none" (ticket: Ticket) {
-  (fridge, party) = (ticket.night.fridge, ticket.party())
+  (fridge, party) = (ticket.occasion.fridge(), ticket.party())
   expect outcomes(Review { fridge, party, answer: party.original() }).all(it => it == :undone)
   expect outcomes(Review { fridge, party, answer: party.scrambled() }).all(it => it == :missed)
 }
 
+test "two swaps between the same shelves give themselves away, by moving most of each group" {
+  var party = Party(example_party().original())
+  party.dance(Dance { step: :hop, spots: [3, 6] })
+  expect gives_nothing_away(:compact, party)
+  party.dance(Dance { step: :hop, spots: [4, 7] })
+  expect not gives_nothing_away(:compact, party)
+}
+
+test "an encore whose first throw gave itself away is thrown again" {
+  party = (Ticket.parse("encore-2-groups-127") else panic("it's a code")).party()
+  untouched = Review { fridge: :compact, party, answer: party.scrambled() }
+  expect untouched.recall().groups == Tally { caught: 0, total: 3 }
+}
+
 test "with no more spots put right than spoiled, no catch of places counts, and the others do" {
-  party = Ticket { night: :wednesday, seed: 1 }.party()
+  party = Ticket { occasion: :night(:wednesday), seed: 1 }.party()
   var answer = copy party.original()
   danced = party.acts.flat_map(act => act.dance.spots)
   bystanders = Fridge.wide.all_spots().filter(spot => not danced.has(spot))

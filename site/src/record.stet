@@ -26,12 +26,12 @@ pub fn Record.add(edit self, ticket: Ticket, stars: Stars, recall: Recall) -> Bo
   claim every night: Night { @stars_on(night) >= old @stars_on(night) }
   claim every night: Night {
     @stars_on(night) == old @stars_on(night)
-      or (night == ticket.night and @stars_on(night) == stars)
+      or (ticket.occasion == :night(night) and @stars_on(night) == stars)
   }
 
   if @played.has(ticket.code()) { return false }
   @played.push(ticket.code())
-  @best[ticket.night.name] = max(@stars_on(ticket.night), stars)
+  if ticket.occasion is :night(night) { @best[night.name] = max(@stars_on(night), stars) }
   @recall = @recall.plus(recall)
   true
 }
@@ -45,9 +45,13 @@ pub spec fn Record.has_counted(
   recall: Recall,
 ) -> Bool {
   @played == before.played + [ticket.code()]
-    and @stars_on(ticket.night) == max(before.stars_on(ticket.night), stars)
     and (every night: Night {
-      night == ticket.night or @stars_on(night) == before.stars_on(night)
+      @stars_on(night)
+        == if ticket.occasion == :night(night) {
+          max(before.stars_on(night), stars)
+        } else {
+          before.stars_on(night)
+        }
     })
     and is_sum(@recall.places, before.recall.places, recall.places)
     and is_sum(@recall.groups, before.recall.groups, recall.groups)

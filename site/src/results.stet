@@ -40,7 +40,7 @@ pub view Results() {
 }
 
 view Onward() {
-  night = game.ticket.night
+  :night(night) = game.ticket.occasion else return
 
   <div class="buttons">
     if night.next() is some(next) {

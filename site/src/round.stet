@@ -5,7 +5,7 @@ import ./fewest { has_no_shortcut }
 import ./kitchen { Kitchen, Move, counter_size, has_same_items, played }
 import ./nights { Ticket }
 import ./party { Party }
-import ./recall { Review }
+import ./recall { Review, gives_nothing_away }
 import ./record { Record }
 
 pub type Phase = studying | closing | shut | opening | restoring | reviewing
@@ -17,10 +17,11 @@ pub type Round {
   pub readonly attempt: Attempt,
 }
   claim @party == @ticket.party()
-  claim @party.original().fridge_size() == @ticket.night.fridge.size()
+  claim @party.original().fridge_size() == @ticket.occasion.fridge().size()
     and @party.tries_both_memories()
   claim has_no_shortcut(@party) and not is_restored(@party.scrambled(), @party.original())
-  claim @party.has_moved_something()
+  claim @party.has_moved_something() and gives_nothing_away(@ticket.occasion.fridge(), @party)
+  claim @ticket.occasion.calls_for(@party.acts.map(act => act.dance.step))
   claim @attempt.start == @party.scrambled()
   claim @phase is :restoring | :reviewing or @attempt.moves() == 0
   claim @phase != :reviewing or @attempt.kitchen.is_tidy()
@@ -104,7 +105,7 @@ pub fn Round.finish(edit self) -> Bool {
 }
 
 spec fn Round.is_counter_clear(self) -> Bool {
-  size = @ticket.night.fridge.size()
+  size = @ticket.occasion.fridge().size()
   every spot in size..size + counter_size { @attempt.kitchen.at(spot) is none }
 }
 
@@ -118,14 +119,20 @@ pub fn Round.stars(self) -> Stars {
 }
 
 pub fn Round.review(self) -> Review {
-  claim result.fridge == @ticket.night.fridge
+  claim result.fridge == @ticket.occasion.fridge()
   claim result.party == @party and result.answer == @attempt.kitchen
   claim if @phase == :reviewing { result.is_complete() and result.party.tries_both_memories() }
   claim if @phase == :reviewing and is_restored(@attempt.kitchen, @party.original()) {
     result.recall().reading() == :places_and_groups
   }
 
-  review = Review { fridge: @ticket.night.fridge, party: @party, answer: @attempt.kitchen }
+  claim if @attempt.kitchen == @party.scrambled() {
+    result.recall().places.caught == 0
+      and result.recall().groups.caught == 0
+      and result.recall().facings.caught == 0
+  }
+
+  review = Review { fridge: @ticket.occasion.fridge(), party: @party, answer: @attempt.kitchen }
   proof if @phase == :reviewing and is_restored(@attempt.kitchen, @party.original()) {
     recall.an_exact_fridge_is_never_faulted(review)
   }

@@ -1,7 +1,7 @@
 import ./recall { Recall, Tally }
 
 // This is the party that playing.tests writes out.
-const monday = Ticket { night: :monday, seed: 1 }
+const monday = Ticket { occasion: :night(:monday), seed: 1 }
 
 fn reopened() -> Round {
   var round = Round(monday)

@@ -9,11 +9,11 @@ with test_tabs
 
 // Between them these have every size of fridge, and every kind of grocery.
 const tickets: List<Ticket> = [
-  Ticket { night: :monday, seed: 1 },
-  Ticket { night: :thursday, seed: 2 },
-  Ticket { night: :saturday, seed: 4 },
-  Ticket { night: :sunday, seed: 1 },
-  Ticket { night: :sunday, seed: 2 },
+  Ticket { occasion: :night(:monday), seed: 1 },
+  Ticket { occasion: :night(:thursday), seed: 2 },
+  Ticket { occasion: :night(:saturday), seed: 4 },
+  Ticket { occasion: :night(:sunday), seed: 1 },
+  Ticket { occasion: :night(:sunday), seed: 2 },
 ]
 
 expect Kind.all.all(
@@ -59,7 +59,7 @@ test "in any window, no spot overlaps another, lies under the note or is off to 
   for (width, height) in windows {
     tab.resize(width, height)
     (boxes, note) = (tab.bounding_boxes(css(".spot")), tab.bounding_box(css(".note")))
-    expect boxes.size == ticket.night.fridge.size() + 3
+    expect boxes.size == ticket.occasion.fridge().size() + 3
     for box in boxes {
       expect boxes.count(other => other.overlaps(box)) == 1 and not box.overlaps(note)
       expect box.x >= 0.0 and box.x + box.width <= F64(width)
@@ -71,7 +71,7 @@ test "in any window, every grocery is drawn inside its spot, facing either way a
   set_time_limit(5m)
   ticket = tickets[each(0..tickets.size)]
   (tab, kitchen) = (open_still(ticket), ticket.party().scrambled())
-  (fridge, counter) = (ticket.night.fridge.all_spots(), ticket.night.fridge.size())
+  (fridge, counter) = (ticket.occasion.fridge().all_spots(), ticket.occasion.fridge().size())
   lopsided = fridge.filter(number => kitchen.allows(:turn(number)))
   expect_inside_their_spots(tab, fridge)
   for three in fridge.chunks(3) {
@@ -188,7 +188,7 @@ test "something that has turned around looks it" {
 
 test "the biggest party can be undone on a phone, in the moves that the page states" {
   set_time_limit(2m)
-  ticket = Ticket { night: :sunday, seed: 7 }
+  ticket = Ticket { occasion: :night(:sunday), seed: 7 }
   tab = open_tab("/?party={ticket.code()}")
   tab.resize(360, 740)
   sit_out_the_party(tab)

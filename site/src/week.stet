@@ -33,7 +33,7 @@ pub action open_night(night: Night) {
 
   // Otherwise a reload would bring back the party that a link had named.
   if router.query("party") is not none { router.replace("?") }
-  game.begin(night)
+  game.begin(:night(night))
   hand.reset()
   replay.show(:original)
   Window.scroll_into_view("top")
@@ -46,7 +46,7 @@ pub view Week() {
       <button
         class="plain"
         aria-label="{night.label}, {stars} of 3 stars"
-        aria-current={night == game.ticket.night}
+        aria-current={game.ticket.occasion == :night(night)}
         data-tip={night.title}
         on.click={open_night(night)}
       >

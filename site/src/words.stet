@@ -1,9 +1,20 @@
 // How the page names things and places.
+import ./encores { Encore }
 import ./fridges { Fridge }
 import ./groceries { Item }
 import ./kitchen { Kitchen, Move }
+import ./nights { Occasion }
 import ./party { Dance }
 import ./recall { Mark, Review }
+
+pub fn billing(occasion: Occasion) -> Text {
+  match occasion {
+    :night(night) => "{night.label} · {night.title}"
+    :encore(encore) => "Encore · {encore_title(encore)}"
+  }
+}
+
+pub fn encore_title(encore: Encore) -> Text { "Level {encore.level}, aimed at {encore.aim.name}" }
 
 pub fn place_name(fridge: Fridge, spot: Int) -> Text {
   match fridge.place_of(spot) {
