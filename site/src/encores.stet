@@ -1,4 +1,5 @@
 // What an encore's level and aim call for.
+import json { Json }
 import random { Rng }
 import ./fridges { Fridge }
 import ./party { Effect, Step }
@@ -11,7 +12,10 @@ pub table Aim | effect: Effect {
   turns       | :turns
 }
 
+Aim is Json
+
 pub data Encore { level: Level, aim: Aim }
+Encore is Json
 
 // `aimed` is how many dances are of the aimed kind, and `other` how many are of each other kind.
 data Plan { fridge: Fridge, aimed: Size, other: Size }

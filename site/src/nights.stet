@@ -1,4 +1,5 @@
 // The week's seven nights, and how a number becomes the party of a night or an encore.
+import json { Json }
 import random { Rng }
 import ./attempt { is_restored }
 import ./encores { Aim, Encore, Level }
@@ -17,6 +18,8 @@ pub table Night | label: Str  | title: Str                | fridge: Fridge {
   sunday        | "Sunday"    | "The grand ball"          | :grand
 }
 
+Night is Json
+
 // Each night has dances that keep the groups and dances that break them, so that the two kinds of
 // memory can always be compared.
 table program(night: Night) -> List<Step> {
@@ -32,6 +35,7 @@ table program(night: Night) -> List<Step> {
 pub fn Night.next(self) -> Night? { Night.all.get(Int(self) + 1) }
 
 pub type Occasion = night(Night) | encore(Encore)
+Occasion is Json
 
 pub fn Occasion.fridge(self) -> Fridge {
   match self {
