@@ -58,7 +58,7 @@ fn note_the_focus(tab: BrowserTab, edit reached: List<Text>) {
 fn count_reached_by_keys(tab: BrowserTab) -> Int {
   var reached = List<Text>(), next = 0
   tab.focus(css(".note"))
-  for _ in 0..11 {
+  for _ in 0..12 {
     tab.press("shift+tab")
     note_the_focus(tab, edit reached)
   }

@@ -15,7 +15,7 @@ live saved = storage.slot("fridge-party", Record {})
 pub live record = @saved.value
 
 var round = keeping.resume(linked_ticket())
-  else Round(linked_ticket() else random_ticket(:night(@record.next_night())))
+  else Round(linked_ticket() else random_ticket(@record.next_occasion()))
 
 // Whether the round that has just ended was a party that had been played before.
 pub var was_repeat = false

@@ -1,5 +1,8 @@
 // What the page tests share.
-import test_tabs { BrowserTab, css, open_tab, wait }
+import json
+import test_tabs { BrowserTab, css, open_blank_tab, open_tab, wait }
+import ./kitchen { Move }
+import ./nights { Ticket }
 
 // Most of the tests play this party. A star marks something that's turned around.
 pub const monday = "/?party=monday-1"
@@ -70,3 +73,44 @@ pub fn restore_monday(tab: BrowserTab) {
   swap(tab, 2, 11)
   turn_around(tab, 8)
 }
+
+// The party that the tab has dealt, until its round ends.
+pub fn ticket_in(tab: BrowserTab) -> Ticket {
+  kept = json.parse(tab.stored(:session, "fridge-party-round") else panic("no round is kept"))
+  Ticket.parse(kept.at("party").text()) else panic("the kept round names no party")
+}
+
+pub fn move_by_key(tab: BrowserTab, move: Move) {
+  match move {
+    :carry(from, to) => carry_by_key(tab, from, to)
+    :turn(number) => tab.press_in(spot(number), "t")
+  }
+}
+
+// Plays a whole round in the stated number of moves, and then turns the milk this many times.
+pub fn restore(tab: BrowserTab, milk_turns: Int = 0) {
+  party = ticket_in(tab).party()
+  milk = party.original().spots.find_where(held => held?.kind == :milk) else panic("there's milk")
+  sit_out_the_party(tab)
+  for move in party.way_back() { move_by_key(tab, move) }
+  for _ in 0..milk_turns { move_by_key(tab, :turn(milk)) }
+  finish(tab)
+}
+
+pub fn leave_untouched(tab: BrowserTab) {
+  sit_out_the_party(tab)
+  finish(tab)
+}
+
+pub fn open_with_record(record: Str, address: Str = "/") -> BrowserTab {
+  tab = open_blank_tab()
+  tab.store(:local, "fridge-party", record)
+  tab.visit(address)
+  tab
+}
+
+pub fn choose_encore(tab: BrowserTab) { tab.click(css("nav .encore")) }
+
+// What the note calls the party, and what the Encore button says of her level.
+pub fn billing(tab: BrowserTab) -> Text { tab.texts(css(".night"))[0] }
+pub fn level(tab: BrowserTab) -> Text { tab.texts(css("nav .encore small"))[0] }

@@ -107,3 +107,14 @@ pub fn Record.next_encore(self) -> Encore {
 
   Encore { level: @level, aim: weakest(bars(@lately)) }
 }
+
+// Where a new visit starts: on an encore if that's what was counted last, and otherwise on a night.
+pub fn Record.next_occasion(self) -> Occasion {
+  claim result == match @lately.first()?.occasion {
+    some(:encore(_)) => Occasion.encore(@next_encore())
+    else => Occasion.night(@next_night())
+  }
+
+  if @lately.first()?.occasion is some(:encore(_)) { return :encore(@next_encore()) }
+  :night(@next_night())
+}

@@ -4,6 +4,7 @@ import widgets/tabs
 import ./films { FridgeCam, WayBack }
 import ./game
 import ./memory { Memory }
+import ./nights { Night }
 import ./recall { Mark }
 import ./replay { Showing }
 import ./stars { Stars }
@@ -36,20 +37,27 @@ pub view Results() {
   if game.was_repeat {
     <p class="muted">"You've played this very fridge before, so it isn't added to your record."</p>
   }
-  <Onward/>
+  if game.ticket.occasion is :night(night) { <AfterNight night={night}/> } else { <AfterEncore/> }
 }
 
-view Onward() {
-  :night(night) = game.ticket.occasion else return
-
+view AfterEncore() {
+  <p class="level">"You're now at " <b>"level {game.record.level}"</b> "."</p>
   <div class="buttons">
+    <button class="primary" on.click={week.open_encore()}>"Another encore"</button>
+  </div>
+}
+
+view AfterNight(night: Night) {
+  <div class="buttons">
+    <button on.click={week.open_night(night)}>"Another {night.label}"</button>
     if night.next() is some(next) {
-      <button on.click={week.open_night(night)}>"Another {night.label}"</button>
       <button class="primary" on.click={week.open_night(next)}>
         {next.label} <Icon name={icons.arrow_right}/>
       </button>
     } else {
-      <button class="primary" on.click={week.open_night(night)}>"Another {night.label}"</button>
+      <button class="primary" on.click={week.open_encore()}>
+        "Encore" <Icon name={icons.arrow_right}/>
+      </button>
     }
   </div>
 }

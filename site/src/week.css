@@ -14,6 +14,8 @@ button {
 }
 
 button > :global(.stars) { font-size: 0.75rem; }
+.encore { flex: 1 0 auto; }
+.encore small { color: inherit; font-size: 0.75rem; font-weight: 400; line-height: 1; }
 button:hover { background: rgb(255 255 255 / 0.1); }
 button[aria-current="true"] { background: var(--paper); color: var(--ink); }
 

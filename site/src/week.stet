@@ -1,11 +1,12 @@
-// Going from one night to another, or leaving the page.
+// Going on to a night or an encore, or leaving the page.
 import router
 import widgets/dialog
 import ./game
 import ./hand
-import ./nights { Night }
+import ./nights { Night, Occasion }
 import ./replay
 import ./stars { Stars }
+import ./words
 
 const question = "Leave this fridge as it is?"
 
@@ -21,19 +22,30 @@ task guard_the_round {
 pub action open_night(night: Night) {
   skip if running
 
-  if @has_moves_to_lose {
-    is_sure = await dialog.confirm(
-      question,
-      detail: "This round won't count.",
-      accept: "Leave it",
-      decline: "Keep tidying",
-    )
-    if not is_sure { return }
-  }
+  if await may_leave() { open(:night(night)) }
+}
 
+// The record is read after the question, since another tab may have changed it meanwhile.
+pub action open_encore() {
+  skip if running
+
+  if await may_leave() { open(:encore(game.record.next_encore())) }
+}
+
+fn may_leave() -> Bool {
+  if not @has_moves_to_lose { return true }
+  await dialog.confirm(
+    question,
+    detail: "This round won't count.",
+    accept: "Leave it",
+    decline: "Keep tidying",
+  )
+}
+
+fn open(occasion: Occasion) {
   // Otherwise a reload would bring back the party that a link had named.
   if router.query("party") is not none { router.replace("?") }
-  game.begin(:night(night))
+  game.begin(occasion)
   hand.reset()
   replay.show(:original)
   Window.scroll_into_view("top")
@@ -54,5 +66,15 @@ pub view Week() {
         <Stars count={stars}/>
       </button>
     }
+    <button
+      class="plain encore"
+      aria-label="Encore, level {game.record.level}"
+      aria-current={game.ticket.occasion is :encore(_)}
+      data-tip={words.encore_title(game.record.next_encore())}
+      on.click={open_encore()}
+    >
+      "Encore"
+      <small>"Level {game.record.level}"</small>
+    </button>
   </nav>
 }

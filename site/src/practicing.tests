@@ -1,0 +1,167 @@
+// The encore, as it's played on the page.
+import test_tabs { BrowserTab, css, open_tab }
+import ./playing {
+  billing, carry_by_key, choose_encore, drawn, finish, leave_untouched, level, monday, move_count,
+  open_scrambled, open_with_record, restore, sit_out_the_party, spot, swap_by_key, ticket_in,
+}
+
+with test_tabs
+
+const repeat_notice = "You've played this very fridge before, so it isn't added to your record."
+
+// The stars, the bars, and the sentence about her level.
+fn results(tab: BrowserTab) -> List<Text> {
+  [tab.name_of(css(".score .stars"))] + tab.texts(css(".note :is(.memory li b, .level)"))
+}
+
+// How many dances of each kind the party has, as the bars of an untouched fridge show it.
+fn dances(tab: BrowserTab) -> List<Text> {
+  leave_untouched(tab)
+  tab.texts(css(".note .memory li b"))
+}
+
+test "her first encore takes her to level 2, and a new visit opens the next" {
+  tab = open_tab("/")
+  tab.click("Encore, level 1")
+  expect billing(tab) == "Encore · Level 1, aimed at places" and tab.count(css(".grocery")) == 12
+  expect tab.name_of(css("nav [aria-current=true]")) == "Encore, level 1"
+  restore(tab)
+  expect results(tab) == ["3 of 3 stars", "2 of 2", "1 of 1", "1 of 1", "You're now at level 2."]
+  expect level(tab) == "Level 2" and tab.count(css("nav .earned")) == 0
+  tab.click("Your memory so far")
+  expect tab.is_visible("You've tidied up after 1 party, and have 0 of the week's 21 stars.")
+  tab.click("Back to the fridge")
+
+  is_new_visit = each(false, true)
+  next = if is_new_visit { open_tab("/") } else { tab }
+  if not is_new_visit { tab.click("Another encore") }
+  expect billing(next) == "Encore · Level 2, aimed at places" and next.count(css(".grocery")) == 12
+  expect dances(next) == ["0 of 3", "0 of 1", "0 of 1"]
+}
+
+test "a new visit goes back to the week once a night has been counted" {
+  tab = open_tab("/?party=encore-1-places-1")
+  leave_untouched(tab)
+  tab.visit(monday)
+  restore(tab)
+  expect billing(open_tab("/")) == "Tuesday · Strictly ballroom"
+}
+
+test "an encore aims at what she missed on a night" {
+  tab = open_scrambled()
+  swap_by_key(tab, 0, 1)
+  has_missed_the_turn = each(true, false)
+  if has_missed_the_turn { swap_by_key(tab, 2, 11) } else { tab.press_in(spot(8), "t") }
+  finish(tab)
+  expect tab.count(css(".level")) == 0
+  tab.click("Encore, level 1")
+  expect (billing(tab), dances(tab))
+    == if has_missed_the_turn {
+      ("Encore · Level 1, aimed at turns", ["0 of 1", "0 of 1", "0 of 2"])
+    } else {
+      ("Encore · Level 1, aimed at groups", ["0 of 1", "0 of 2", "0 of 1"])
+    }
+}
+
+test "a night on which nothing turns doesn't aim her at turns" {
+  tab = open_tab("/?party=thursday-1")
+  restore(tab)
+  choose_encore(tab)
+  expect billing(tab) == "Encore · Level 1, aimed at places"
+}
+
+test "Sunday's results lead on to an encore" {
+  tab = open_tab("/?party=sunday-1")
+  leave_untouched(tab)
+  expect tab.texts(css(".note .buttons button")) == ["Another Sunday", "Encore"]
+  tab.click("Encore")
+  expect billing(tab) == "Encore · Level 1, aimed at places" and tab.address() == "/"
+}
+
+fn open_encore_at(start: Int) -> BrowserTab {
+  tab = open_with_record("\{\"level\":{start}}")
+  tab.click("Encore, level {start}")
+  tab
+}
+
+test "two stars or three take her up as far as level 8, and one leaves her where she is" {
+  set_time_limit(2m)
+  (start, milk_turns, stars, end) = each((3, 2, 2, 4), (3, 1, 1, 3), (8, 0, 3, 8))
+  tab = open_encore_at(start)
+  restore(tab, milk_turns: milk_turns)
+  expect results(tab)[0] == "{stars} of 3 stars" and level(tab) == "Level {end}"
+  expect results(tab).last() == "You're now at level {end}."
+}
+
+test "an untouched encore catches nothing, and takes her down as far as level 1" {
+  (start, aimed, end) = each((3, 3, 2), (1, 2, 1))
+  tab = open_encore_at(start)
+  leave_untouched(tab)
+  expect results(tab)
+    == ["0 of 3 stars", "0 of {aimed}", "0 of 1", "0 of 1", "You're now at level {end}."]
+}
+
+test "a link's encore is the same for everyone, and only moves her once, from its own level" {
+  set_time_limit(2m)
+  link = "/?party=encore-8-groups-5"
+  (tab, friend) = (open_tab(link), open_tab("/", browser: "friend"))
+  choose_encore(friend)
+  restore(friend)
+  friend.visit(link)
+  expect tab.count(css(".grocery")) == 24 and drawn(tab, spots: 27) == drawn(friend, spots: 27)
+  expect ticket_in(tab) == ticket_in(friend) and level(friend) == "Level 2"
+  restore(tab)
+  expect results(tab) == ["3 of 3 stars", "2 of 2", "6 of 6", "2 of 2", "You're now at level 1."]
+
+  tab.visit("/?party=encore-1-turns-5")
+  restore(tab)
+  expect level(tab) == "Level 2" and not tab.is_visible(repeat_notice)
+  tab.click("Another encore")
+  leave_untouched(tab)
+  expect level(tab) == "Level 1"
+  tab.visit("/?party=encore-1-turns-5")
+  restore(tab)
+  expect level(tab) == "Level 1" and tab.is_visible(repeat_notice)
+}
+
+test "an encore stays as it was dealt while another tab changes her level" {
+  set_time_limit(2m)
+  (first, second) = (open_encore_at(2), open_tab("/"))
+  second.click("Encore, level 2")
+  sit_out_the_party(second)
+  carry_by_key(second, 0, 12)
+  before = drawn(second)
+  restore(first)
+  expect level(first) == "Level 3" and level(second) == "Level 3" and drawn(second) == before
+
+  second.reload()
+  expect billing(second) == "Encore · Level 2, aimed at places"
+  expect drawn(second) == before and move_count(second) == "1 move"
+  second.click("Undo")
+  finish(second)
+  expect results(second) == ["0 of 3 stars", "0 of 3", "0 of 1", "0 of 1", "You're now at level 3."]
+}
+
+test "choosing an encore asks before moves are lost, and deals at the level that she has then" {
+  (tab, other) = (open_scrambled(), open_tab("/?party=encore-1-turns-5"))
+  carry_by_key(tab, 0, 12)
+  choose_encore(tab)
+  tab.click("Keep tidying")
+  expect move_count(tab) == "1 move"
+  choose_encore(tab)
+  restore(other)
+  tab.click("Leave it")
+  expect billing(tab) == "Encore · Level 2, aimed at places"
+}
+
+test "an encore can be shared, and its films show each dance and the way back" {
+  tab = open_encore_at(5)
+  ticket = ticket_in(tab)
+  tab.click("Share this fridge")
+  expect (tab.copied() else "").ends_with("/?party=encore-5-places-{ticket.seed}")
+  leave_untouched(tab)
+  tab.click("Fridge cam")
+  expect tab.is_visible("Dance 0 of 8")
+  tab.click("Way back")
+  expect tab.is_visible("Move 0 of {ticket.party().par()}")
+}
