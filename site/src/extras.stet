@@ -6,7 +6,7 @@ import widgets/shortcuts
 import widgets/toasts
 import ./game
 import ./hand
-import ./memory { Memory }
+import ./memory { Lately, Memory }
 import ./nights { Night }
 
 type Sheet = notebook | rules
@@ -65,6 +65,7 @@ view Notebook(on.close) {
   fn forget() {
     if await dialog.confirm(
       "Forget all your stars and rounds?",
+      detail: "Your encores go back to level 1.",
       accept: "Forget them",
       is_destructive: true,
     ) {
@@ -87,6 +88,7 @@ view Notebook(on.close) {
         "Anyone who knows that the sauces go together can spot a change that breaks the groups. To spot one that keeps them, you have to remember places."
       </p>
     }
+    <Lately record={game.record}/>
     <footer>
       if rounds > 0 {
         <button class="ghost" on.click={await forget()}>"Start afresh"</button>
@@ -110,6 +112,12 @@ view Rules(on.close) {
     </ol>
     <p>
       "An exact fridge earns two stars, or three within the stated number of moves. Clearing half of the mess earns one."
+    </p>
+    <p>
+      "An encore practices your weakest memory. It has extra dances of the kind that you've caught least in your last ten parties: those that keep the groups (places), those that break them (groups), or turns."
+    </p>
+    <p>
+      "Encores have eight levels. On one of your own level, two or three stars take you up a level, and no stars take you down one. They add to your tallies, but not to the week's stars."
     </p>
     <p>"On a keyboard, the arrows go from spot to spot, and Enter picks up or puts down."</p>
     <shortcuts.Sheet commands={hand.shortcut_list}/>

@@ -1,5 +1,8 @@
-import test_tabs { css, open_tab }
-import ./playing { drawn, finish, open_scrambled, restore_monday, sit_out_the_party }
+import test_tabs { BrowserTab, css, open_tab, wait }
+import ./playing {
+  Recent, billing, choose_encore, drawn, finish, level, monday, open_scrambled, open_with_record,
+  read_lately, restore, restore_monday, sit_out_the_party, swap_by_key,
+}
 
 with test_tabs
 
@@ -24,6 +27,87 @@ test "the notebook adds up every round, until it's started afresh" {
   tab.click("Start afresh")
   tab.click("Forget them")
   expect tab.has_text(css("dialog"), "Finish a night") and tab.count(css("nav .earned")) == 0
+}
+
+const places_next = "Your next encore is level 1, aimed at places: changes that keep the groups."
+
+fn nothing_lately() -> Recent { Recent { parties: [], bars: [], next: places_next } }
+
+// The notebook's first sentence, and its all-time bars.
+fn all_time(tab: BrowserTab) -> List<Text> {
+  tab.click("Your memory so far")
+  found = tab.texts(css("dialog p"))[..1] + tab.texts(css("dialog .memory li b"))
+  tab.click("Back to the fridge")
+  found
+}
+
+test "Lately sums her last ten parties, and a miss drops out of it with the eleventh" {
+  set_time_limit(2m)
+  tab = open_scrambled()
+  expect read_lately(tab) == nothing_lately()
+  swap_by_key(tab, 0, 1)
+  swap_by_key(tab, 2, 11)
+  finish(tab)
+  for number in 2..=10 {
+    tab.visit("/?party=monday-{number}")
+    restore(tab)
+  }
+
+  perfect: Text = "Monday, 3 of 3 stars"
+  expect read_lately(tab) == Recent {
+    parties: List.filled(9, perfect) + ["Monday, 1 of 3 stars"],
+    bars: ["10 of 10", "10 of 10", "9 of 10"],
+    next: "Your next encore is level 1, aimed at turns: things that turn around.",
+  }
+
+  tab.visit("/?party=monday-11")
+  restore(tab)
+  expect read_lately(tab) == Recent {
+    parties: List.filled(10, perfect),
+    bars: ["10 of 10", "10 of 10", "10 of 10"],
+    next: places_next,
+  }
+
+  expect all_time(tab)[1..] == ["11 of 11", "11 of 11", "10 of 11"]
+}
+
+// The page saved this, before it had encores.
+const old_record = `{"best":{"monday":3},"recall":{"places":{"caught":1,"total":1},"groups":{"caught":1,"total":1},"facings":{"caught":1,"total":1}},"played":["monday-1"]}`
+
+test "an old record opens whole at level 1, and starting afresh resets her level and Lately" {
+  tab = open_with_record(old_record)
+  expect billing(tab) == "Tuesday · Strictly ballroom"
+  for has_repeated in [false, true] {
+    if has_repeated {
+      tab.visit(monday)
+      restore(tab)
+    }
+
+    expect tab.is_visible("Monday, 3 of 3 stars") and level(tab) == "Level 1"
+    expect read_lately(tab) == nothing_lately()
+    expect all_time(tab) == [
+      "You've tidied up after 1 party, and have 3 of the week's 21 stars.",
+      "1 of 1",
+      "1 of 1",
+      "1 of 1",
+    ]
+  }
+
+  choose_encore(tab)
+  expect billing(tab) == "Encore · Level 1, aimed at places"
+  restore(tab)
+  expect all_time(tab)[1..] == ["3 of 3", "2 of 2", "2 of 2"]
+  expect read_lately(tab).bars == ["2 of 2", "1 of 1", "1 of 1"]
+  for (answer, after) in [("Cancel", "Level 2"), ("Forget them", "Level 1")] {
+    tab.click("Your memory so far")
+    tab.click("Start afresh")
+    tab.click(answer)
+    tab.click("Back to the fridge")
+    expect level(tab) == after
+  }
+
+  expect read_lately(tab) == nothing_lately() and tab.is_visible("You're now at level 1.")
+  expect billing(open_tab("/")) == "Monday · A quiet get-together"
 }
 
 test "a shared link gives a friend the same fridge and the same party" {
@@ -52,4 +136,36 @@ test "the rules say what swapping identical things can cost" {
   tab.click("How to play")
   expect tab.texts(css("dialog ol li")).last()
     == "Identical things in each other's places are never a mistake. But every carry is a move, so swapping them can cost the third star."
+}
+
+test "the rules explain the encore's aim and its levels" {
+  tab = open_tab("/")
+  tab.click("How to play")
+  expect tab.has_text(css("dialog"), "An encore practices your weakest memory.")
+  expect tab.has_text(css("dialog"), "two or three stars take you up a level")
+}
+
+test "on a small phone, a full notebook and the rules open at the top, with their buttons in view" {
+  set_time_limit(2m)
+  tab = open_tab("/")
+  for number in 1..=10 {
+    tab.visit("/?party=encore-8-groups-{number}")
+    playing.leave_untouched(tab)
+  }
+
+  for (width, height) in [(320, 568), (844, 390)] {
+    tab.resize(width, height)
+    for sheet in ["Your memory so far", "How to play"] {
+      tab.click(sheet)
+      wait(1s)
+      frame = tab.bounding_box(css("dialog"))
+      expect frame.x >= 0.0 and frame.x + frame.width <= F64(width)
+      expect not tab.overflows_horizontally(css("dialog"))
+      for box in tab.bounding_boxes(css("dialog :is(h2, footer button)")) {
+        expect box.y >= frame.y and box.y + box.height <= F64(height)
+      }
+
+      tab.click("Back to the fridge")
+    }
+  }
 }

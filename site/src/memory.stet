@@ -1,5 +1,9 @@
 // What the player's tallies say about her memory, in words and in bars.
+import ./lately
 import ./recall { Reading, Recall, Tally }
+import ./record { Record }
+import ./stars { Stars }
+import ./words
 
 table verdict(reading: Reading) -> Str {
   :places_and_groups => "You remember actual places"
@@ -20,12 +24,40 @@ pub view Memory(recall: Recall, caveat: Text? = none) {
   <div class="memory">
     <h3>{verdict(recall.reading())}</h3>
     <p>{caveat else reason(recall.reading())}</p>
-    <ul aria-label="Changes caught">
-      <Bar label="Changes that kept groups" tally={recall.places}/>
-      <Bar label="Changes that broke groups" tally={recall.groups}/>
-      if recall.facings.total > 0 { <Bar label="Things turned around" tally={recall.facings}/> }
-    </ul>
+    <Bars label="Changes caught" recall={recall}/>
   </div>
+}
+
+// Her most recent parties, and the encore that they lead to.
+pub view Lately(record: Record) {
+  next = record.next_encore()
+
+  <div class="lately">
+    <h3>"Lately"</h3>
+    <p class="next">
+      "Your next encore is level {next.level}, aimed at "
+      <b>{next.aim.name}</b>
+      ": {words.aim_meaning(next.aim)}."
+    </p>
+    if record.lately.is_empty() {
+      <p>"Your last ten parties will be listed here."</p>
+    } else {
+      <Bars label="Changes caught lately" recall={lately.bars(record.lately)}/>
+      <ol aria-label="Your last parties, newest first">
+        for i, entry in record.lately key i {
+          <li>{words.occasion_name(entry.occasion)} <Stars count={entry.stars}/></li>
+        }
+      </ol>
+    }
+  </div>
+}
+
+view Bars(label: Str, recall: Recall) {
+  <ul aria-label={label}>
+    <Bar label="Changes that kept groups" tally={recall.places}/>
+    <Bar label="Changes that broke groups" tally={recall.groups}/>
+    if recall.facings.total > 0 { <Bar label="Things turned around" tally={recall.facings}/> }
+  </ul>
 }
 
 view Bar(label: Str, tally: Tally) {

@@ -111,6 +111,21 @@ pub fn open_with_record(record: Str, address: Str = "/") -> BrowserTab {
 
 pub fn choose_encore(tab: BrowserTab) { tab.click(css("nav .encore")) }
 
+// What the notebook has under "Lately".
+pub data Recent { parties: List<Text>, bars: List<Text>, next: Text }
+
+pub fn read_lately(tab: BrowserTab) -> Recent {
+  tab.click("Your memory so far")
+  var parties = tab.texts(css(".lately ol li"))
+  for i in 0..parties.size {
+    parties[i] += ", " + tab.name_of(css(".lately ol li:nth-child({i + 1}) .stars"))
+  }
+
+  (bars, next) = (tab.texts(css(".lately ul b")), tab.texts(css(".lately .next"))[0])
+  tab.click("Back to the fridge")
+  Recent { parties, bars, next }
+}
+
 // What the note calls the party, and what the Encore button says of her level.
 pub fn billing(tab: BrowserTab) -> Text { tab.texts(css(".night"))[0] }
 pub fn level(tab: BrowserTab) -> Text { tab.texts(css("nav .encore small"))[0] }

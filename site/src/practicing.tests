@@ -2,7 +2,8 @@
 import test_tabs { BrowserTab, css, open_tab }
 import ./playing {
   billing, carry_by_key, choose_encore, drawn, finish, leave_untouched, level, monday, move_count,
-  open_scrambled, open_with_record, restore, sit_out_the_party, spot, swap_by_key, ticket_in,
+  open_scrambled, open_with_record, read_lately, restore, sit_out_the_party, spot, swap_by_key,
+  ticket_in,
 }
 
 with test_tabs
@@ -54,6 +55,13 @@ test "an encore aims at what she missed on a night" {
   if has_missed_the_turn { swap_by_key(tab, 2, 11) } else { tab.press_in(spot(8), "t") }
   finish(tab)
   expect tab.count(css(".level")) == 0
+  expect read_lately(tab).next
+    == if has_missed_the_turn {
+      "Your next encore is level 1, aimed at turns: things that turn around."
+    } else {
+      "Your next encore is level 1, aimed at groups: changes that break the groups."
+    }
+
   tab.click("Encore, level 1")
   expect (billing(tab), dances(tab))
     == if has_missed_the_turn {
@@ -112,6 +120,7 @@ test "a link's encore is the same for everyone, and only moves her once, from it
   expect ticket_in(tab) == ticket_in(friend) and level(friend) == "Level 2"
   restore(tab)
   expect results(tab) == ["3 of 3 stars", "2 of 2", "6 of 6", "2 of 2", "You're now at level 1."]
+  expect read_lately(tab).parties == ["Level 8 encore, groups, 3 of 3 stars"]
 
   tab.visit("/?party=encore-1-turns-5")
   restore(tab)
@@ -122,6 +131,11 @@ test "a link's encore is the same for everyone, and only moves her once, from it
   tab.visit("/?party=encore-1-turns-5")
   restore(tab)
   expect level(tab) == "Level 1" and tab.is_visible(repeat_notice)
+  expect read_lately(tab).parties == [
+    "Level 2 encore, places, 0 of 3 stars",
+    "Level 1 encore, turns, 3 of 3 stars",
+    "Level 8 encore, groups, 3 of 3 stars",
+  ]
 }
 
 test "an encore stays as it was dealt while another tab changes her level" {
@@ -140,6 +154,10 @@ test "an encore stays as it was dealt while another tab changes her level" {
   second.click("Undo")
   finish(second)
   expect results(second) == ["0 of 3 stars", "0 of 3", "0 of 1", "0 of 1", "You're now at level 3."]
+  for tab in [first, second] {
+    expect read_lately(tab).parties
+      == ["Level 2 encore, places, 0 of 3 stars", "Level 2 encore, places, 3 of 3 stars"]
+  }
 }
 
 test "choosing an encore asks before moves are lost, and deals at the level that she has then" {

@@ -1,5 +1,5 @@
 // How the page names things and places.
-import ./encores { Encore }
+import ./encores { Aim, Encore }
 import ./fridges { Fridge }
 import ./groceries { Item }
 import ./kitchen { Kitchen, Move }
@@ -15,6 +15,19 @@ pub fn billing(occasion: Occasion) -> Text {
 }
 
 pub fn encore_title(encore: Encore) -> Text { "Level {encore.level}, aimed at {encore.aim.name}" }
+
+pub fn occasion_name(occasion: Occasion) -> Text {
+  match occasion {
+    :night(night) => night.label
+    :encore(encore) => "Level {encore.level} encore, {encore.aim.name}"
+  }
+}
+
+pub table aim_meaning(aim: Aim) -> Str {
+  :places => "changes that keep the groups"
+  :groups => "changes that break the groups"
+  :turns  => "things that turn around"
+}
 
 pub fn place_name(fridge: Fridge, spot: Int) -> Text {
   match fridge.place_of(spot) {
