@@ -1,6 +1,7 @@
 // The round that's being played.
 import router
 import storage
+import widgets/toasts
 import ./keeping
 import ./kitchen { Move }
 import ./nights { Occasion, Ticket }
@@ -31,6 +32,12 @@ pub live stars = @round.stars()
 pub live can_undo = @round.can_undo()
 
 fn linked_ticket() -> Ticket? { Ticket.parse(try router.query("party")) }
+
+task mention_a_damaged_link {
+  if router.query("party") is not none and linked_ticket() is none {
+    toasts.show("That link names no party.", kind: :warning, duration: 10s)
+  }
+}
 
 fn random_ticket(occasion: Occasion) -> Ticket {
   Ticket { occasion, seed: u32(Random.below(1_000_000_000)) }
