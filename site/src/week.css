@@ -1,4 +1,4 @@
-nav { display: flex; gap: 0.25rem; }
+nav { display: flex; gap: 0.25rem; min-width: 0; }
 
 button {
   display: grid;
@@ -14,12 +14,22 @@ button {
 }
 
 button > :global(.stars) { font-size: 0.75rem; }
-.encore { flex: 1 0 auto; }
 .encore small { color: inherit; font-size: 0.75rem; font-weight: 400; line-height: 1; }
+.encore { min-width: max-content; }
 button:hover { background: rgb(255 255 255 / 0.1); }
 button[aria-current="true"] { background: var(--paper); color: var(--ink); }
+
+@media (max-width: 66rem) {
+  button { padding-inline: 0.3rem; }
+}
 
 @media (max-width: 58rem) {
   nav { order: 1; width: 100%; gap: 0; }
   button { padding-inline: 0; font-size: 0.85rem; }
+  .encore { padding-inline: 0.25rem; }
+}
+
+@media (max-width: 24rem) {
+  button { font-size: 0.8rem; }
+  button > :global(.stars) { font-size: 0.62rem; }
 }

@@ -121,3 +121,29 @@ test "the game goes on when the saved record is damaged, or can't be written" {
   finish(tab)
   expect tab.is_visible("They got away with it")
 }
+
+test "in any window, all eight choices and the corner's buttons hold their words, and are clear" {
+  set_time_limit(2m)
+  tab = open_blank_tab()
+  if each(false, true) { tab.add_touch_screen() }
+  tab.visit("/")
+  for (width, height) in [(320, 568), (390, 800), (667, 375), (844, 390), (930, 700), (1060, 700)] {
+    tab.resize(width, height)
+    boxes = tab.bounding_boxes(css("header :is(h1, button)"))
+    expect boxes.size == 1 + 8 + 3
+    for box in boxes {
+      expect box.x >= 0.0 and box.x + box.width <= F64(width)
+      expect boxes.count(other => other.overlaps(box)) == 1
+    }
+
+    for number in 1..=8 {
+      choice = css("nav button:nth-child({number})")
+      box = tab.bounding_box(choice)
+      expect box.width >= 32.0 and box.height >= 32.0 and not tab.overflows_horizontally(choice)
+    }
+  }
+
+  tab.resize(320, 568)
+  tab.click("Encore, level 1")
+  expect tonight(tab) == "Encore, level 1"
+}
