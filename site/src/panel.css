@@ -47,7 +47,7 @@
 /* It keeps its height, so that the buttons below don't move as its words change. */
 .remark { min-height: 3lh; color: #665a68; }
 
-@media (max-width: 58rem) {
+@media (max-width: 58rem), (max-height: 30rem) {
   .note { padding: 1.1rem; gap: 0.6rem; }
   .note :global(h2) { font-size: 1.4rem; }
 }

@@ -1,4 +1,4 @@
-import test_tabs { BoundingBox, BrowserTab, css, open_blank_tab, open_tab }
+import test_tabs { BoundingBox, BrowserTab, css, open_blank_tab, open_tab, wait }
 import ./groceries { Kind }
 import ./nights { Night, Ticket }
 import ./playing {
@@ -67,6 +67,26 @@ test "in any window, no spot overlaps another, lies under the note or is off to 
   }
 }
 
+test "on a phone that's on its side, the largest fridge and its counter show without scrolling" {
+  set_time_limit(2m)
+  (width, height) = each((844, 390), (667, 375), (932, 430))
+  tab = open_blank_tab()
+  tab.add_touch_screen()
+  tab.resize(width, height)
+  tab.visit("/?party={each("sunday-1", "encore-8-groups-5")}")
+  window = BoundingBox { x: 0.0, y: 0.0, width: F64(width), height: F64(height) }
+  for button in ["Close the door", "That's how it was", "Way back"] {
+    boxes = tab.bounding_boxes(css(".spot"))
+    header = tab.bounding_box(css("#top"))
+    expect boxes.size >= 24 and encloses(window, tab.bounding_box(css(".spots")))
+    expect boxes.all(
+      box => encloses(window, box) and box.width >= 36.0 and not box.overlaps(header)
+    )
+    tab.click(button)
+    wait(5s)
+  }
+}
+
 test "in any window, every grocery is drawn inside its spot, facing either way and on the counter" {
   set_time_limit(5m)
   ticket = tickets[each(0..tickets.size)]
@@ -124,7 +144,8 @@ fn expect_the_note_to_fit(tab: BrowserTab) {
 
 test "in any window, on every night and all through a round, the note holds all that it says" {
   set_time_limit(2m)
-  tab = open_tab("/?party={Night.all[each(0..7)].name}-1")
+  names = Night.all.map(night => Text(night.name)) + ["encore-8-places"]
+  tab = open_tab("/?party={names[each(0..names.size)]}-1")
   expect_the_note_to_fit(tab)
   sit_out_the_party(tab)
   expect_the_note_to_fit(tab)

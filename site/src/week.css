@@ -23,13 +23,13 @@ button[aria-current="true"] { background: var(--paper); color: var(--ink); }
   button { padding-inline: 0.3rem; }
 }
 
-@media (max-width: 58rem) {
+@media (max-width: 58rem), (max-height: 30rem) {
   nav { order: 1; width: 100%; gap: 0; }
   button { padding-inline: 0; font-size: 0.85rem; }
   .encore { padding-inline: 0.25rem; }
 }
 
-@media (max-width: 24rem) {
+@media (max-width: 24rem), (max-height: 30rem) {
   button { font-size: 0.8rem; }
   button > :global(.stars) { font-size: 0.62rem; }
 }
