@@ -137,6 +137,10 @@ pub fn Round.review(self) -> Review {
     recall.an_exact_fridge_is_never_faulted(review)
   }
 
+  proof if @attempt.kitchen == @party.scrambled() {
+    recall.an_untouched_scramble_catches_nothing(review)
+  }
+
   review
 }
 

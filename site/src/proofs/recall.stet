@@ -32,6 +32,15 @@ pub proof fn an_exact_fridge_is_never_faulted(review: Review) {
   prove if review.party.has_moved_something() { review.put_right() > 0 }
 }
 
+pub proof fn an_untouched_scramble_catches_nothing(review: Review) {
+  require gives_nothing_away(review.fridge, review.party)
+  require review.answer == review.party.scrambled()
+  claim every act in review.party.acts { review.outcome(act.dance) == :missed }
+  claim review.recall().places.caught == 0
+  claim review.recall().groups.caught == 0
+  claim review.recall().facings.caught == 0
+}
+
 // Keeping each group together is enough for "groups", whatever the order and whatever the shelf.
 pub proof fn whole_groups_are_always_credited(review: Review) {
   require review.is_complete()
