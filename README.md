@@ -61,11 +61,13 @@ A night's link is like `?party=monday-17`, and an encore's is like `?party=encor
 
 ### Proved, for every party and any moves
 
-The party (`party`, `nights`, `fridges`, `layout`):
+The party, whether it's a night's or an encore's (`party`, `nights`, `encores`, `fridges`, `layout`):
 
 - The same items are there before the party, after it, and after each of the player's moves. The fridge is stocked full, and the party leaves it full and the counter clear.
 - There's a way back that takes exactly the stated number of moves, all of them moves that the player may make, and it earns three stars.
 - Every party has a dance that's listed as keeping the groups, and one that's listed as breaking them. That they really do is only tested.
+- An encore has just the number of groceries, and of dances listed under each kind, that the table above gives for its level and aim.
+- A round's party follows from its code alone, so nothing that happens to the record can change it. That the page goes on with the same round is only tested.
 - A spot holds one item at most. In all four fridges, no two spots overlap, and each is inside the picture.
 - A party's code, which is what a link and the record hold, reads back as that party and no other.
 
@@ -90,18 +92,22 @@ The stars, marks and verdict (`attempt`, `recall`):
 - Nothing that stands alone among strangers is said to be with its group, or to have been regrouped. One stranger never puts the rest of a shelf in the wrong company.
 - If two identical items end up in each other's places, the stars, marks, tallies and verdict are all the same. Moves that were spent on carrying them still count.
 
-The record (`record`, `round`):
+The record (`record`, `lately`, `round`):
 
-- Only a round that has ended is entered. Its night then has the better of its old stars and this round's, each tally grows by this round's, and the other nights are left alone. Finishing the same party again changes nothing.
-- Stars and tallies only change by finishing a round, or by the notebook's "Start afresh". The compiler checks that nothing else writes to the browser's storage but `keeping.keep`, and that's proved to write only the tab's round.
-- "Start afresh" only forgets the record once the player has said yes to a question. The question's words are only tested.
+- Only a round that has ended is entered. Its night then has the better of its old stars and this round's, each tally grows by this round's, and the other nights are left alone. An encore leaves all seven alone. Finishing the same party again changes nothing.
+- Entering a round only moves your level if it's an encore of that level, and then by one step, as "The encore" says. It never goes up without two stars, or down with any.
+- The round goes first in Lately, with its stars and tallies, ahead of the nine newest that were there. Lately's bars are their sums.
+- The next encore has your level, and aims at the weakest of those bars, as "The encore" says. It never aims at a bar with no misses while another has some. A new visit is offered it just when Lately's newest party is an encore.
+- Stars, tallies, your level and Lately only change by finishing a round, or by the notebook's "Start afresh". The compiler checks that nothing else writes to the browser's storage but `keeping.keep`, and that's proved to write only the tab's round.
+- "Start afresh" only forgets the record once the player has said yes to a question. The question's words, and that it leaves an empty record at level 1, are only tested.
 
 ### Checked on every deal
 
 - The party really moves something, so leaving it untouched earns no stars, and an exact fridge has put a spot right.
 - The stated number is the fewest possible, even with the help of twins or the whole counter.
+- An untouched scramble catches nothing, on any bar or on the fridge cam. An encore's dances can move most of a group to one shelf, where it would already count as regrouped, and such a deal is never used.
 
-Each deal ends with a quick count of the work that it left (`fewest`), and is thrown again if that falls short. It's proved that both rules hold for any party that passes, and that a round never has another. That the dances are chosen well enough to pass is only tested.
+Each deal ends with a quick count of the work that it left (`fewest`) and a marking of its untouched scramble, and is thrown again if either falls short. It's proved that these rules hold for any party that passes, and that a round never has another. That the dances are chosen well enough to pass is only tested.
 
 ### Where the proofs stop
 
@@ -109,13 +115,15 @@ They're about the rules' files, and about calls that return, so they don't say t
 
 ### Only tested
 
-- Dealing succeeds, and in 2,100 throws the check above refuses none. A plain search finds no shorter way back, on three parties for each night.
-- Each of a party's changes can be seen, each dance keeps or breaks the groups as it says, and an untouched scramble catches none of them.
+- Dealing succeeds. In 2,100 throws of the nights the checks above refuse none, and for every level and aim at least one throw in five can be dealt. A plain search finds no shorter way back, on three parties for each night and one for each aim of the first three levels.
+- Links go on dealing the same parties, by a checksum of 300 deals for each night, level and aim. An encore's dances vary from deal to deal. A record from before there were encores opens whole.
+- Each of a party's changes can be seen, and each dance keeps or breaks the groups as it says.
 - Each grocery's picture stays inside its spot, in the fridge and on the counter, and facing either way. That's measured in Chromium, in six windows from 320 to 2,560 pixels wide. It's for things at rest: one that's being carried passes in front of the others, those that are awake sway, and the bubbles that mark mistakes cover a corner of a spot.
 - In the same windows, the note holds all that it says, and the Turn button leaves the middle of every spot free.
+- From 320 pixels wide, the eight choices hold their words and don't overlap, and the notebook opens at its top with its buttons in view. On three phones on their sides, 844 by 390 among them, the largest fridge and its counter show without scrolling.
 - In all four fridges, the keys reach every spot and every tooltip, before, during and after the tidying.
 - Identical groceries are drawn alike, and different ones aren't, nor is a lopsided one once it has turned. That's judged by where a picture's parts are, and not by its colors.
-- The page itself: clicks, drags, touch, keys, the two films, links, saving, reloading at any point of a round, the questions before starting afresh or leaving a round, and the figures that it shows. Generated rounds are played on it by keyboard, with reloads, and compared with a plain model from the scramble to what's saved.
+- The page itself: clicks, drags, touch, keys, the two films, links, encores in one tab and in two, the notebook, saving, reloading at any point of a round, the questions before starting afresh or leaving a round, and the figures that it shows. Generated rounds are played on it by keyboard, with reloads, and compared with a plain model from the scramble to what's saved.
 
 That a round is kept again when Back brings its page out of the browser's cache was only tried by hand.
 
@@ -125,7 +133,7 @@ It's all in site/src.
 
 | | |
 |-|-|
-| The rules, with no vars or views | `groceries`, `kitchen` (moves), `fridges` (stocking), `party` (a scramble and its way back), `nights` (choosing the dances), `fewest` (why there's no shortcut), `attempt` (moves, undo and stars), `recall`, `record`, `round`, `keeping` (a round across a reload), `layout`, `aiming`, `words` |
+| The rules, with no vars or views | `groceries`, `kitchen` (moves), `fridges` (stocking), `party` (a scramble and its way back), `nights` (links, and choosing the dancers), `encores` (levels and aims), `fewest` (why there's no shortcut), `attempt` (moves, undo and stars), `recall`, `record`, `lately` (the last ten parties), `round`, `keeping` (a round across a reload), `layout`, `aiming`, `words` |
 | Their longer proofs | `proofs/` |
 | The state | `game`, `hand`, `replay` |
 | The picture | `scene`, `appliance`, `festivities`, `spots`, `art/` |
@@ -136,4 +144,4 @@ It uses Stet's look, icons, dialog, tabs, toasts, tooltips, shortcuts, and the d
 - extra/sortable's lists, which close up round a drop, where a fridge has fixed spots and gaps.
 - extra/undo, whose history is private, so that no claim can say what's in it. An attempt keeps its own list of moves instead.
 - `storage.slot` for the kept round, since a save that fails has to remove the earlier one, and a finished round is removed too. The record does use a slot.
-- extra/data_table, since the three tally bars have nothing to sort or filter.
+- extra/data_table, since the tally bars and Lately's ten lines have nothing to sort or filter.
