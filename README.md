@@ -12,7 +12,10 @@ It's HTML and SVG, written in Stet. Stet's pages are experimental, and this one 
 
 ## How to play
 
-- Drag something to an empty spot, or tap it and then the spot. The fridge is full, so rest things on the counter, which holds three. A swap takes three moves, and a ring of three takes four.
+- Drag something to a spot, or tap it and then an empty one. The fridge is full, so things rest on the counter, which holds three. A swap takes three moves, and a ring of three takes four.
+- Drag something onto a taken spot on a shelf or in the door, and what stood there steps down to the leftmost empty spot of the counter. Then yours goes in, from a shelf, the door or the counter. That's two ordinary moves, so Undo takes back one at a time. The spot lights up while you're over it, and afterward the note says where both things are.
+- If the counter is full, nothing can step down, even when yours comes from there. A taken spot then doesn't light up, a drop on it moves nothing, and the note says why.
+- Choosing a taken spot by a tap or the keyboard picks that thing up instead. A drop on a taken part of the counter finds the nearest empty part, and one on a thing's own spot is no move.
 - Inside the picture, a drop anywhere under the fridge's shelves means the counter. A drop outside it, such as on the title or the note, is no move, even where the worktop is drawn on across the window.
 - Lopsided things, such as the milk, can also be turned around, which is one move. Undo gives a move back.
 - Identical things in each other's places are never a mistake. But every carry is a move, so swapping them can cost the third star.
