@@ -78,6 +78,25 @@ pub fn Kitchen.after(self, move: Move) -> Kitchen? {
   Kitchen { spots }
 }
 
+// Where the thing at `to` steps down to, if the one at `from` is dropped on it. That's the
+// counter's leftmost empty spot, and none if there isn't one or nothing would step down.
+pub fn Kitchen.resting_spot(self, from: Int, to: Int) -> Int? {
+  claim (result is not none)
+    == (@at(from) is not none
+      and @at(to) is not none
+      and from != to
+      and to < @fridge_size()
+      and any spot in @fridge_size()..@spots.size { @at(spot) is none })
+  claim if result is some(resting) {
+    @fridge_size() <= resting < @spots.size
+      and @at(resting) is none
+      and every spot in @fridge_size()..resting { @at(spot) is not none }
+  }
+
+  if @at(from) is none or @at(to) is none or from == to or to >= @fridge_size() { return none }
+  @fridge_size() + try @spots[@fridge_size()..].find_where(held => held is none)
+}
+
 // This kitchen, and then the one after each of the moves.
 pub fn Kitchen.through(self, moves: [Move]) -> List<Kitchen> {
   claim result.size == moves.size + 1

@@ -80,6 +80,37 @@ pub fn Round.make(edit self, move: Move) -> Bool {
   true
 }
 
+// The thing at `to` steps down to the counter, and the one at `from` takes its place. Returns where
+// it stepped down to, or none if that isn't allowed just now.
+pub fn Round.displace(edit self, from: Int, to: Int) -> Int? {
+  spec before = old @attempt.kitchen
+  claim result == if old @phase == :restoring { before.resting_spot(from, to) } else { none }
+  claim identical(self, Round { ..old self, attempt: @attempt })
+  claim match result {
+    some(resting) => @attempt.made == old @attempt.made + [:carry(to, resting), :carry(from, to)]
+    none => identical(self, old self)
+  }
+
+  // Those two things move and no others, and neither is turned.
+  claim if result is some(resting) {
+    @attempt.kitchen.at(to) == before.at(from)
+      and @attempt.kitchen.at(resting) == before.at(to)
+      and @attempt.kitchen.at(from) is none
+      and every spot: Int {
+        spot == from
+          or spot == to
+          or spot == resting
+          or @attempt.kitchen.at(spot) == before.at(spot)
+      }
+  }
+
+  if @phase != :restoring { return none }
+  resting = try @attempt.kitchen.resting_spot(from, to)
+  @attempt.make(:carry(to, resting))
+  @attempt.make(:carry(from, to))
+  resting
+}
+
 pub fn Round.can_undo(self) -> Bool { @phase == :restoring and @attempt.moves() > 0 }
 
 pub fn Round.take_back(edit self) {
