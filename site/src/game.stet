@@ -72,6 +72,9 @@ pub action close_door() {
 // Returns false if the move isn't allowed just now.
 pub fn make(move: Move) -> Bool { @round.make(move) }
 
+// Returns the counter's spot that the thing at `to` stepped down to, or none if nothing moved.
+pub fn displace(from: Int, to: Int) -> Int? { @round.displace(from, to) }
+
 pub fn take_back() { @round.take_back() }
 
 // Returns false if something is still on the counter.

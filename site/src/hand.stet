@@ -20,6 +20,10 @@ pub live target = if @held is some(from) and @pointer is some(point) {
   none
 }
 
+// Whether a drop just now would send what's at the target down to the counter.
+pub live would_displace =
+  @held is some(from) and @target is some(to) and game.kitchen.resting_spot(from, to) is not none
+
 // The spot that the keyboard is on.
 pub var cursor = 0
 
@@ -78,8 +82,10 @@ fn put_down(to: Int) {
   let_go()
   @remark = if game.make(:carry(from, to)) {
     "The {words.label_at(game.kitchen, to)} is now on {words.place_name(game.fridge, to)}."
+  } else if game.displace(from, to) is some(resting) {
+    words.displacement(game.kitchen, game.fridge, to, resting)
   } else {
-    "That spot's taken. To swap two things, rest one on the counter."
+    "That spot's taken, and the counter is full. Put something from the counter in an empty spot first."
   }
 }
 

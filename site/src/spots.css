@@ -10,7 +10,7 @@ button.spot { cursor: grab; touch-action: none; }
 button.free { cursor: default; touch-action: auto; }
 .holding .free { cursor: pointer; border: 3px dashed var(--pink); background: rgb(255 255 255 / 0.25); }
 
-.holding .free.aimed { border-style: solid; background: rgb(255 94 156 / 0.25); }
+.holding .free.aimed, .holding .yielding { border: 3px solid var(--pink); background: rgb(255 94 156 / 0.25); }
 
 /* A coaster reaches below its spot, and all of it can be pressed. */
 .on-counter::after { content: ""; position: absolute; inset: 0 -10% -22%; }

@@ -113,6 +113,7 @@ view SpotButton(spot: Int) {
     class="spot plain"
     class.free={game.kitchen.is_free(spot)}
     class.aimed={hand.target == spot}
+    class.yielding={hand.target == spot and hand.would_displace}
     class.on-counter={spot >= game.fridge.size()}
     aria-label={describe(spot)}
     aria-pressed={hand.held == spot}

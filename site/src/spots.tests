@@ -1,6 +1,7 @@
 import test_tabs { BrowserTab, css, open_blank_tab }
 import ./playing {
-  carry, drawn, monday, move_count, open_scrambled, scrambled, sit_out_the_party, spot,
+  carry, drawn, finish, monday, move_count, open_scrambled, original, scrambled, sit_out_the_party,
+  spot, turn_around,
 }
 
 with test_tabs
@@ -23,10 +24,8 @@ test "dragging to an empty spot is one move, and leaves nothing picked up" {
   expect tab.is_visible("The butter is now on counter spot 1.") and tab.count(css(".lifted")) == 0
 }
 
-test "a drop on a taken spot, or on the wall, is no move" {
+test "a drop on the wall is no move" {
   tab = open_scrambled()
-  tab.drag(spot(0), spot(4))
-  expect tab.is_visible("That spot's taken. To swap two things, rest one on the counter.")
   tab.drag(spot(0), css("h1"))
   expect drawn(tab) == scrambled and move_count(tab) == "0 moves" and tab.count(css(".lifted")) == 0
 }
@@ -149,4 +148,134 @@ test "on a phone that's on its side, a tap on the gap under the fish carries it 
   tab.finger_down(spot(9), gap.width / 2.0, gap.height / 2.0)
   tab.finger_up()
   expect tab.name_of(spot(9)) == "shelf 3, spot 2: fish, facing right"
+}
+
+const milk_on_butter =
+  "milk - mustard jam beets pickles melon melon carrot ketchup soy cheese butter - -"
+
+fn remark(tab: BrowserTab) -> Text { tab.texts(css(".remark"))[0] }
+
+test "a drop on a taken spot sends what stood there to the counter, and can earn three stars" {
+  tab = open_scrambled()
+  tab.drag(spot(1), spot(0))
+  expect drawn(tab) == milk_on_butter and move_count(tab) == "2 moves"
+  expect remark(tab) == "The milk is now on shelf 1, spot 1, and the butter is on counter spot 1."
+  expect tab.count(css(".lifted")) == 0
+  for (from, to) in [(12, 1), (11, 2), (12, 11)] { tab.drag(spot(from), spot(to)) }
+  turn_around(tab, 8)
+  expect drawn(tab) == original and move_count(tab) == "7 moves"
+  finish(tab)
+  expect tab.name_of(css(".score .stars")) == "3 of 3 stars"
+}
+
+test "a drop on a taken spot survives a reload, and Undo takes it back a move at a time" {
+  tab = open_scrambled()
+  tab.drag(spot(1), spot(0))
+  if each(true, false) { tab.reload() }
+  expect drawn(tab) == milk_on_butter and move_count(tab) == "2 moves"
+  tab.click("Undo")
+  expect drawn(tab) == butter_on_counter and move_count(tab) == "1 move"
+  tab.click("Undo")
+  expect drawn(tab) == scrambled and move_count(tab) == "0 moves"
+}
+
+test "what steps down takes the counter's leftmost empty spot" {
+  tab = open_scrambled()
+  tab.drag(spot(1), spot(0))
+  tab.drag(spot(11), spot(2))
+  expect drawn(tab).ends_with("soy - butter mustard -") and move_count(tab) == "4 moves"
+  tab.drag(spot(12), spot(1))
+  tab.drag(spot(3), spot(4))
+  expect move_count(tab) == "7 moves"
+  expect drawn(tab)
+    == "milk butter cheese - jam pickles melon melon carrot ketchup soy - beets mustard -"
+}
+
+test "something from the counter can be dropped on a taken spot" {
+  tab = open_scrambled()
+  tab.drag(spot(0), spot(12))
+  tab.drag(spot(12), spot(1))
+  expect move_count(tab) == "3 moves"
+  expect drawn(tab)
+    == "- butter mustard jam beets pickles melon melon carrot ketchup soy cheese - milk -"
+}
+
+test "a drop on a twin is two moves too, and the note tells the two apart" {
+  tab = open_scrambled()
+  tab.drag(spot(6), spot(7))
+  expect drawn(tab).ends_with("pickles - melon carrot ketchup soy cheese melon - -")
+  expect move_count(tab) == "2 moves"
+  expect remark(tab)
+    == "The watermelon is now on shelf 3, spot 2, and the other watermelon is on counter spot 1."
+  tab.drag(spot(12), spot(6))
+  expect drawn(tab) == scrambled and move_count(tab) == "3 moves"
+}
+
+test "a tap on a taken spot, or a drop on a thing's own spot or the counter, displaces nothing" {
+  tab = open_scrambled()
+  carry(tab, 1, 0)
+  expect tab.attribute(css("[aria-pressed=true]"), "id") == "spot-0"
+  expect move_count(tab) == "0 moves"
+  tab.press("escape")
+  start_dragging(tab, 1, 4)
+  tab.point_at(spot(1), 40.0, 50.0)
+  tab.pointer_up()
+  expect drawn(tab) == scrambled and move_count(tab) == "0 moves"
+  tab.drag(spot(0), spot(12))
+  tab.drag(spot(1), spot(12))
+  expect drawn(tab).ends_with("butter milk -") and move_count(tab) == "2 moves"
+}
+
+test "on an encore, a drop on a taken spot turns neither thing" {
+  tab = open_scrambled("/?party=encore-1-places-5")
+  before = drawn(tab)
+  expect [6, 7, 8].map(number => tab.name_of(spot(number))) == [
+    "shelf 3, spot 1: fish, facing right",
+    "shelf 3, spot 2: cake, facing left",
+    "shelf 3, spot 3: flan",
+  ]
+  for (from, to) in [(8, 6), (7, 8), (12, 7)] { tab.drag(spot(from), spot(to)) }
+  expect drawn(tab) == before.replace("fish* cake flan", "flan fish* cake") and drawn(tab) != before
+  expect move_count(tab) == "4 moves"
+}
+
+test "a finger can drop something on a taken spot in the door" {
+  tab = open_blank_tab()
+  tab.add_touch_screen()
+  tab.resize(390, 800)
+  tab.visit(monday)
+  sit_out_the_party(tab)
+  tab.finger_down(spot(2), 30.0, 30.0)
+  tab.finger_move(spot(11), 30.0, 30.0)
+  expect tab.attribute(css(".yielding"), "id") == "spot-11"
+  tab.finger_up()
+  expect move_count(tab) == "2 moves" and tab.count(css(".lifted")) == 0
+  expect drawn(tab)
+    == "butter milk - jam beets pickles melon melon carrot ketchup soy mustard cheese - -"
+  expect remark(tab) == "The mustard is now on door rack 3, and the cheese is on counter spot 1."
+}
+
+test "a taken spot lights up under a drag, unless it's the thing's own, and nothing moves yet" {
+  tab = open_scrambled()
+  start_dragging(tab, 1, 0)
+  expect tab.attribute(css(".yielding"), "id") == "spot-0"
+  tab.point_at(spot(1), 40.0, 50.0)
+  expect tab.count(css(".yielding")) == 0
+  tab.point_at(spot(4), 40.0, 50.0)
+  expect tab.attribute(css(".yielding"), "id") == "spot-4"
+  tab.press("escape")
+  tab.pointer_up()
+  expect drawn(tab) == scrambled and tab.count(css(".yielding")) == 0
+}
+
+test "with the counter full, a taken spot stays dark, a drop on it is no move, and the note says why" {
+  tab = open_scrambled()
+  for number in 0..3 { carry(tab, number, 12 + number) }
+  before = drawn(tab)
+  start_dragging(tab, each(3, 12), 4)
+  expect tab.count(css(".dragged")) == 1 and tab.count(css(".yielding")) == 0
+  tab.pointer_up()
+  expect drawn(tab) == before and move_count(tab) == "3 moves" and tab.count(css(".lifted")) == 0
+  expect remark(tab)
+    == "That spot's taken, and the counter is full. Put something from the counter in an empty spot first."
 }
