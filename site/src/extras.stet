@@ -104,7 +104,10 @@ view Rules(on.close) {
     <ol>
       <li>"Study the fridge for as long as you like, and then close the door."</li>
       <li>
-        "Put everything back. Things only go into empty spots, so rest one on the counter to make room. Carrying something is a move, and so is turning it around."
+        "Put everything back. Drag something to a spot, or tap it and then an empty one. Carrying something is a move, and so is turning it around."
+      </li>
+      <li>
+        "Drag something onto a taken spot on a shelf or in the door, and what stood there steps down to the counter. That's two moves, and needs room on the counter, which holds three."
       </li>
       <li>
         "Identical things in each other's places are never a mistake. But every carry is a move, so swapping them can cost the third star."

@@ -138,6 +138,13 @@ test "the rules say what swapping identical things can cost" {
     == "Identical things in each other's places are never a mistake. But every carry is a move, so swapping them can cost the third star."
 }
 
+test "the rules explain a drop on a taken spot" {
+  tab = open_tab("/")
+  tab.click("How to play")
+  expect tab.texts(css("dialog ol li"))[2]
+    == "Drag something onto a taken spot on a shelf or in the door, and what stood there steps down to the counter. That's two moves, and needs room on the counter, which holds three."
+}
+
 test "the rules explain the encore's aim and its levels" {
   tab = open_tab("/")
   tab.click("How to play")

@@ -4,7 +4,7 @@ import ./aiming { Point }
 import ./game
 import ./words
 
-const instructions = "Drag things to empty spots, or tap one and then a spot. Each carry or turn is a move. The counter has room for three."
+const instructions = "Drag a thing to any spot, and what's there goes to the counter. Or tap it, then a gap. Each carry or turn is a move."
 
 // The spot of the item that's picked up. It stays there until it's put somewhere else.
 pub var held: Int? = none
@@ -66,6 +66,13 @@ pub fn pick_up(spot: Int) {
   (@held, @latest_id) = (spot, item.id)
   option = if item.kind.is_lopsided { ", or turn it around" } else { "" }
   @remark = "You have the {item.kind.label}. Choose an empty spot{option}."
+}
+
+// Unlike something that's been tapped, something that's dragged can go to a taken spot.
+pub fn start_drag(spot: Int) {
+  pick_up(spot)
+  if @held != spot { return }
+  @remark = "You have the {words.label_at(game.kitchen, spot)}. Drop it on an empty spot, or on a taken one if the counter has room for what's there."
 }
 
 pub fn drag_to(point: Point) {

@@ -19,7 +19,7 @@ live drag = dragging.drag<Int>(
 )
 
 fn lift(spot: Int) {
-  hand.pick_up(spot)
+  hand.start_drag(spot)
   follow()
 }
 

@@ -279,3 +279,13 @@ test "with the counter full, a taken spot stays dark, a drop on it is no move, a
   expect remark(tab)
     == "That spot's taken, and the counter is full. Put something from the counter in an empty spot first."
 }
+
+test "the note offers taken spots to a drag, and only empty ones to a tap" {
+  tab = open_scrambled()
+  expect remark(tab).starts_with("Drag a thing to any spot, and what's there goes to the counter.")
+  tab.click(spot(3))
+  expect remark(tab) == "You have the jam. Choose an empty spot."
+  start_dragging(tab, 1, 0)
+  expect remark(tab)
+    == "You have the milk. Drop it on an empty spot, or on a taken one if the counter has room for what's there."
+}
