@@ -19,7 +19,7 @@ table Spot | number: Int {
 }
 
 // `fill` carries something into the first gap, so that most steps are allowed.
-type Step = carry(Spot, Spot) | fill(Spot) | turn(Spot) | undo | mend | reload
+type Step = carry(Spot, Spot) | drag(Spot, Spot) | fill(Spot) | turn(Spot) | undo | mend | reload
 
 type Steps = List<Step> where it.size <= 12
 
@@ -34,7 +34,23 @@ fn Model.carry(edit self, tab: BrowserTab, from: Int, to: Int) {
   press(tab, from, "enter")
   press(tab, to, "enter")
   tab.press("escape")
-  if @now[from] == "-" or @now[to] != "-" { return }
+  if @now[from] != "-" and @now[to] == "-" { @shift(from, to) }
+}
+
+// Which part of the counter a drop there finds is a matter of distance, and spots.tests has that.
+fn Model.drag(edit self, tab: BrowserTab, from: Int, to: Int) {
+  if to >= 12 { return @carry(tab, from, to) }
+  tab.drag(spot(from), spot(to))
+  tab.press("escape")
+  if @now[from] == "-" or from == to { return }
+  if @now[to] != "-" {
+    @shift(to, [12, 13, 14].first_where(number => @now[number] == "-") else return)
+  }
+
+  @shift(from, to)
+}
+
+fn Model.shift(edit self, from: Int, to: Int) {
   @past.push(@now)
   @now.swap(from, to)
 }
@@ -71,6 +87,7 @@ fn play(steps: [Step]) -> Int {
   for step in steps {
     match step {
       :carry(from, to) => model.carry(tab, from.number, to.number)
+      :drag(from, to) => model.drag(tab, from.number, to.number)
       :fill(from) => model.carry(tab, from.number, model.gap())
       :turn(at) => model.turn(tab, at.number)
       :mend => model.mend(tab)
@@ -125,4 +142,13 @@ test "a round that's played with slips and undos can end with any number of star
     ([Step.fill(:twin), :turn(:carrot), :undo, :undo, :undo] + mends, 3),
   )
   expect play(steps) == earned
+}
+
+test "drops on taken spots can fill the counter, and are then refused until Undo makes room" {
+  set_time_limit(2m)
+  filling: List<Step> = [
+    :drag(:second, :first), :drag(:rack, :third), :drag(:left, :carrot), :drag(:melon, :twin),
+  ]
+  refused: List<Step> = [:drag(:right, :first), :drag(:third, :twin)]
+  _ = play(filling + refused + [:reload, :undo, :undo, :drag(:right, :first)])
 }
