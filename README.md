@@ -78,6 +78,7 @@ The round (`kitchen`, `attempt`, `round`, `aiming`):
 
 - An attempt starts from this party's scramble. Nothing moves until the door has reopened, or after the round has ended.
 - Anything can be carried to any empty spot, and anything lopsided can be turned. That counts as one move, and changes nothing else. Any other move is refused, and changes nothing.
+- A drop on another thing's spot in the fridge is two such carries, whenever the counter has room: what stood there to the counter's leftmost empty spot, and then yours. It moves those two things and no others, and turns neither. With the counter full, it changes nothing. That a drag does this, and that a tap or a key doesn't, is only tested.
 - A drop at a point outside the picture aims at no spot. One inside it, under the fridge, aims at the counter whenever that has room. Finding the pointer's point in the picture is only tested.
 - Undo gives back exactly one move, and the kitchen as it was before it, all the way to the start.
 - A round that's under way can be ended whenever the counter is clear, and never while it isn't.
@@ -126,7 +127,7 @@ They're about the rules' files, and about calls that return, so they don't say t
 - From 320 pixels wide, the eight choices hold their words and don't overlap, and the notebook opens at its top with its buttons in view. On three phones on their sides, 844 by 390 among them, the largest fridge and its counter show without scrolling.
 - In all four fridges, the keys reach every spot and every tooltip, before, during and after the tidying.
 - Identical groceries are drawn alike, and different ones aren't, nor is a lopsided one once it has turned. That's judged by where a picture's parts are, and not by its colors.
-- The page itself: clicks, drags, touch, keys, the two films, links, encores in one tab and in two, the notebook, saving, reloading at any point of a round, the questions before starting afresh or leaving a round, and the figures that it shows. Generated rounds are played on it by keyboard, with reloads, and compared with a plain model from the scramble to what's saved.
+- The page itself: clicks, drags, which taken spot lights up, touch, keys, the two films, links, encores in one tab and in two, the notebook, saving, reloading at any point of a round, the questions before starting afresh or leaving a round, and the figures that it shows. Generated rounds are played on it by keyboard and by dragging, with reloads, and compared with a plain model from the scramble to what's saved.
 
 That a round is kept again when Back brings its page out of the browser's cache was only tried by hand.
 
