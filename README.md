@@ -78,15 +78,15 @@ The round (`kitchen`, `attempt`, `round`, `aiming`):
 
 - An attempt starts from this party's scramble. Nothing moves until the door has reopened, or after the round has ended.
 - Anything can be carried to any empty spot, and anything lopsided can be turned. That counts as one move, and changes nothing else. Any other move is refused, and changes nothing.
-- A drop on another thing's spot in the fridge is two such carries, whenever the counter has room: what stood there to the counter's leftmost empty spot, and then yours. It moves those two things and no others, and turns neither. With the counter full, it changes nothing. That a drag does this, and that a tap or a key doesn't, is only tested.
-- A drop at a point outside the picture aims at no spot. One inside it, under the fridge, aims at the counter whenever that has room. Finding the pointer's point in the picture is only tested.
+- A drop on another thing's spot in the fridge is two such carries, whenever the counter has room. What stood there goes to the counter's leftmost empty spot, and then yours goes in. It moves those two things and no others, and turns neither. With the counter full, it changes nothing. That a drag does this, and that a tap or a key doesn't, is only tested.
+- A drop at a point outside the picture aims at no spot. One inside it, under the fridge, aims at the counter whenever that has room. Finding where the pointer is, and which spot is nearest to it, is only tested.
 - Undo gives back exactly one move, and the kitchen as it was before it, all the way to the start.
 - A round that's under way can be ended whenever the counter is clear, and never while it isn't.
 
 The kept round (`keeping`):
 
-- What's written down for an unfinished round reads back as the same party, with just the same moves. It comes back to be studied just when the door had never been closed, and otherwise to be tidied. Nothing is written down for a finished round.
-- Whatever is found in the tab, it never comes back as a finished round, with a move that isn't allowed, or as another party than the link's.
+- An unfinished round reads back as the same party, with just the same moves. If the door had never been closed, you come back to study it, and otherwise to tidy it. A finished round isn't kept.
+- Even if what was kept is damaged, it never gives you a finished round, a move that isn't allowed, or a party other than your link's.
 
 The stars, marks and verdict (`attempt`, `recall`):
 
@@ -94,15 +94,15 @@ The stars, marks and verdict (`attempt`, `recall`):
 - The marks, which dances count as caught, the tallies and the verdict are as "How to play" says. Every spot has one mark, and all are exactly right just when the fridge earns two stars or more.
 - An exact fridge is always told that it remembers actual places. One that has each group together is always credited with groups. Places are never credited unless a dance that kept the groups was undone, and never in a round that spoiled as many spots as it put right, or more.
 - Nothing that stands alone among strangers is said to be with its group, or to have been regrouped. One stranger never puts the rest of a shelf in the wrong company.
-- If two identical items end up in each other's places, the stars, marks, tallies and verdict are all the same. Moves that were spent on carrying them still count.
+- If two identical items end up in each other's places, the marks, tallies and verdict are the same, and so are the stars for the same number of moves. But getting there can take more moves. When two shelves have traded with both twins on them, which twin you put where can cost the third star, even if you carry each only once (see REVIEWS.md).
 
 The record (`record`, `lately`, `round`):
 
-- Only a round that has ended is entered. Its night then has the better of its old stars and this round's, each tally grows by this round's, and the other nights are left alone. An encore leaves all seven alone. Finishing the same party again changes nothing.
-- Entering a round only moves your level if it's an encore of that level, and then by one step, as "The encore" says. It never goes up without two stars, or down with any.
+- Only a round that has ended is counted. Its night then has the better of its old stars and this round's, each tally grows by this round's, and the other nights are left alone. An encore leaves all seven alone. Finishing the same party again changes nothing.
+- A counted round only moves your level if it's an encore of that level, and then by one step, as "The encore" says. It never goes up without two stars, or down with any.
 - The round goes first in Lately, with its stars and tallies, ahead of the nine newest that were there. Lately's bars are their sums.
-- The next encore has your level, and aims at the weakest of those bars, as "The encore" says. It never aims at a bar with no misses while another has some. A new visit is offered it just when Lately's newest party is an encore.
-- Stars, tallies, your level and Lately only change by finishing a round, or by the notebook's "Start afresh". The compiler checks that nothing else writes to the browser's storage but `keeping.keep`, and that's proved to write only the tab's round.
+- The next encore has your level, and aims at the weakest of those bars, as "The encore" says. It never aims at a bar with no misses while another has some. A new visit with no link opens it if Lately's newest party is an encore, and otherwise opens a night.
+- The page only changes your stars, tallies, level and Lately when you finish a round, or choose "Start afresh" in the notebook. Keeping an unfinished round never touches them.
 - "Start afresh" only forgets the record once the player has said yes to a question. The question's words, and that it leaves an empty record at level 1, are only tested.
 
 ### Checked on every deal
@@ -116,6 +116,8 @@ Each deal ends with a quick count of the work that it left (`fewest`) and a mark
 ### Where the proofs stop
 
 They're about the rules' files, and about calls that return, so they don't say that dealing ever ends. They cover the `Round` that the page holds, but not which of its functions a press calls, when it's saved and read back, or anything that's drawn. They take the table of groceries as given, with its groups and what's lopsided.
+
+Nor do they say that the browser keeps your record. If it can't be saved, the page warns you. If it can't be read, you start with an empty one, and aren't told.
 
 ### Only tested
 
