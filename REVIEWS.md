@@ -28,3 +28,41 @@ It's common. The player with a perfect memory, who always took the first twin th
 - **A record that can't be read is dropped without a word.** With the saved text cut short, the page showed no stars and level 1. The next finished round replaced it, and the old text went to the key `fridge-party.unread`. A save that fails does get a warning.
 - **A second tap can end the round.** At 390 by 844 and 844 by 390, "Back to the fridge" in "How to play" lies over "That's how it was". A quick double tap is ignored, but a second tap about half a second later ended an untouched round with no stars, and there's no way back into it.
 - **From the counter, a drop on a taken spot can do nothing.** With the counter full it's refused, as README.md says, though the ticket says that hers may come from the counter. And dragging the milk from counter spot 2 onto the butter on counter spot 1 is no move, where README.md says that it "finds the nearest empty part".
+
+## 2027-01-09, at 014222b
+
+I looked where the review above didn't, on the released page in Chromium. I played 500 random nights and encores on it against a model of my own, comparing the fewest moves, stars, marks and level, the saved totals, and every frame of both films. They all agreed. The tests of dealing, judging and the record also pass as JavaScript. I also tried every single swap on five small fridges, 147 window sizes at two text sizes, high contrast, pinch zoom, scrolling and resizing during a drag, keys under a dialog, a held Enter, a tab hidden during the party, finishing after Back, a folder with a space in its name, and a record of 50,000 parties. I found three bugs, of which the last two are small, and didn't run the gate. The twins' bug above is still open.
+
+### Bug: "You mended the groups", when she mended neither
+
+**Input.** Open `?party=monday-1` and close the door. The mustard is among the dairy, and the cheese is among the sauces. Leave both there. Drag the butter onto the ketchup, drag the ketchup from the counter into the gap, and press "That's how it was". The top shelf now has ketchup, milk and mustard, and the door has butter, soy sauce and cheese.
+
+**The right answer** is that she missed the change that broke the groups. SPEC.md wants to show whether she remembers "that the sauces were somewhere together", and they aren't. Both groups are as split as she found them. She touched neither stray, put no spot right, and spoiled one.
+
+**What it did.** The verdict is "You remember groups, more than places. You noticed things in the wrong company", with "1 of 1" on that bar, and the catch is saved to her notebook and Lately. The fridge cam says of the mustard and the cheese, "You mended the groups, but not the order."
+
+Of the 66 single swaps on this fridge, five earn that verdict, and only one of the five mends the groups. On `monday-2` and `tuesday-2` it's also one of five, and on `tuesday-1` and `encore-1-places-1` it's one of three. Honest, partial play meets it too. On `?party=encore-1-groups-429776027`, swap the ketchup and the yogurt, which undoes part of the conga. The cam says that she mended the groups, with the lemonade still in the door and the ketchup beside the champagne.
+
+This does follow README.md's rule that a thing is with its group if its shelf has at most one stranger, so the claims hold. I count it because what she's told is untrue of the fridge that she left. A cure may change what old links deal, since dealing uses the same rule.
+
+### Bug: a drop just under the bottom shelf knocks a thing off it
+
+**Input.** On `?party=monday-1`, in a window of 1,280 by 800, close the door. Drag the milk toward the counter, and let go under the middle of the bottom shelf, 10 to 30 pixels below its glass.
+
+**The right answer** is the milk on the counter, in one move. README.md says that "a drop anywhere under the fridge's shelves means the counter".
+
+**What it did.** The milk went to shelf 3, spot 2, and the watermelon to the counter, in two moves. At 40 pixels it goes to the counter. The watermelon's spot does light up first, and two Undos mend it, so the owner may prefer to change the sentence.
+
+### Bug: a tooltip names the wrong grocery during a film
+
+**Input.** Finish `?party=monday-1`, choose "Fridge cam", and at once rest the mouse on shelf 1, spot 3. Let the film play.
+
+**The right answer** is "mustard", or no tooltip, once the mustard has taken the cheese's place. README.md says that pointing at a grocery names it.
+
+**What it did.** The tooltip went on saying "cheese" under the mustard, to the end of the film.
+
+### For the owner to decide
+
+- **Large text cuts off the main button on a phone.** With the browser's text at 24 pixels, at 360 wide, "That's how it was" runs off the right edge, though it can still be pressed. The nights' names spill out of their buttons too. At the usual 16 pixels, no button overlapped or was cut off in any window.
+- **Scrolling during a drag leaves the aim behind.** On `?party=sunday-1` at 600 by 420, drag a thing over shelf 2, turn the wheel until the pointer is over shelf 3, and let go without moving the mouse. It lands on shelf 2, which had stayed lit.
+- **Two tabs that finish together can lose one round from the record,** with no warning. I only saw it when a script kept both tabs busy until they finished. Idle tabs that finished one straight after the other were both counted, so I doubt that a player can meet it.
