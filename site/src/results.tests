@@ -167,3 +167,25 @@ test "where no catch is taken away, the verdict has its usual reason" {
     "Try naming each shelf's group, and then its order from left to right.",
   ]
 }
+
+// Each drag takes something straight to a right spot, starting with the noodle box on shelf 2,
+// spot 4. The last of them leaves the chili sauce on the counter.
+fn drag_thursday_back() -> BrowserTab {
+  tab = open_scrambled("/?party=thursday-1")
+  for (from, to) in [(7, 0), (1, 7), (5, 1), (3, 5), (6, 3), (16, 6), (4, 2), (16, 4), (12, 9)] {
+    tab.drag(spot(from), spot(to))
+  }
+
+  tab
+}
+
+test "starting with the other noodle box takes one more move, and still earns three stars" {
+  tab = drag_thursday_back()
+  tab.drag(spot(16), spot(12))
+  finish(tab)
+  expect summary(tab) == [
+    "Not a crumb out of place",
+    "3 of 3 stars",
+    "16 of 16 exactly right, in 13 moves. It could be done in 12.",
+  ]
+}
