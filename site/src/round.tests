@@ -1,10 +1,13 @@
+import random { Rng }
+import ./encores { Aim, Encore }
+import ./nights { Night, Occasion }
 import ./recall { Recall, Tally }
 
 // This is the party that playing.tests writes out.
 const monday = Ticket { occasion: :night(:monday), seed: 1 }
 
-fn reopened() -> Round {
-  var round = Round(monday)
+fn reopened(ticket: Ticket = monday) -> Round {
+  var round = Round(ticket)
   for _ in 0..4 { round.swing_door() }
   round
 }
@@ -54,3 +57,41 @@ test "nothing is displaced while the counter is full, even by something from the
 }
 
 expect undo_cancels_a_move(reopened(), :turn(1))
+
+// She only moves what's out of place. She fills a gap in the fridge with something that's right for
+// it, and uses the counter only when there's no gap. Each choice that's left is made at random.
+fn tidy_without_waste(ticket: Ticket, edit rng: Rng) -> Round {
+  var round = reopened(ticket: ticket)
+  (original, counter) = (ticket.party().original(), ticket.occasion.fridge().size())
+  loop {
+    now = copy round.kitchen()
+    strays = now.all_spots()
+      .filter(spot => not now.is_free(spot) and now.at(spot)?.kind != original.at(spot)?.kind)
+    to = now.all_spots().first_where(spot => now.is_free(spot)) else panic("three spots are empty")
+    fitting = strays.filter(spot => to == counter or now.at(spot)?.kind == original.at(to)?.kind)
+    from = rng.choice(fitting) else break
+    expect round.make(:carry(from, to))
+  }
+
+  for spot in 0..counter {
+    if round.kitchen().at(spot)?.is_turned != original.at(spot)?.is_turned {
+      expect round.make(:turn(spot))
+    }
+  }
+
+  round
+}
+
+test "wasting no move earns three stars, whichever twin goes where" (seed: u32) {
+  set_time_limit(2m)
+  nights = Night.all.map(night => Occasion.night(night))
+  encores =
+    List.filled_by(24, i => Occasion.encore(Encore { level: i / 3 + 1, aim: Aim.all[i % 3] }))
+
+  var rng = random.new(seed)
+  for occasion in nights + encores {
+    for _ in 0..4 {
+      expect tidy_without_waste(Ticket { occasion, seed }, edit rng).stars() == 3
+    }
+  }
+}
