@@ -20,7 +20,8 @@ It's HTML and SVG, written in Stet. Stet's pages are experimental, and this one 
 - Lopsided things, such as the milk, can also be turned around, which is one move. Undo gives a move back.
 - Identical things in each other's places are never a mistake. But every carry is a move, so swapping them can cost the third star.
 - On a keyboard, the arrows go from spot to spot, Enter picks up and puts down, T turns, Escape lets go and Ctrl+Z undoes. Before and after the tidying, the arrows name each grocery, as pointing at it does.
-- Once the counter is clear, press "That's how it was". An exact fridge earns two stars, or three within the stated number of moves. Clearing half of the mess earns one.
+- Once the counter is clear, press "That's how it was". An exact fridge earns two stars, or three within the stated number of moves plus any spare ones. Clearing half of the mess earns one.
+- You have one spare move for each pair of identical things that both stand, when the door reopens, on spots meant for something else. So it doesn't matter which of them goes where. The stated number is still the fewest possible, and nothing shows a spare move while you tidy. If one saves your third star, the results say so.
 
 Afterward each thing is marked as exactly right, facing the wrong way, with its group or in the wrong company. It's with its group if its shelf, whichever that is, has at most one thing of another group. The door's racks are judged a shelf's worth at a time.
 
@@ -90,11 +91,11 @@ The kept round (`keeping`):
 
 The stars, marks and verdict (`attempt`, `recall`):
 
-- A fridge earns two stars or more just when every spot has the right kind of thing, facing the right way, and three just when that took no more than the stated moves. Any other earns one just when it has at most half as many wrong spots as the scramble had. Putting more spots right, or taking fewer moves, never costs a star.
+- A fridge earns two stars or more just when every spot has the right kind of thing, facing the right way, and three just when that took no more than the stated moves plus the spare ones. There are spare moves just when some pair of twins are both out of place, and that each pair gives exactly one is only tested. Any other earns one just when it has at most half as many wrong spots as the scramble had. Putting more spots right, or taking fewer moves, never costs a star.
 - The marks, which dances count as caught, the tallies and the verdict are as "How to play" says. Every spot has one mark, and all are exactly right just when the fridge earns two stars or more.
 - An exact fridge is always told that it remembers actual places. One that has each group together is always credited with groups. Places are never credited unless a dance that kept the groups was undone, and never in a round that spoiled as many spots as it put right, or more.
 - Nothing that stands alone among strangers is said to be with its group, or to have been regrouped. One stranger never puts the rest of a shelf in the wrong company.
-- If two identical items end up in each other's places, the marks, tallies and verdict are the same, and so are the stars for the same number of moves. But getting there can take more moves. When two shelves have traded with both twins on them, which twin you put where can cost the third star, even if you carry each only once (see REVIEWS.md).
+- If two identical items end up in each other's places, the marks, tallies and verdict are the same, and so are the stars for the same number of moves. That the spare moves are enough to get there is only tested.
 
 The record (`record`, `lately`, `round`):
 
@@ -122,6 +123,7 @@ Nor do they say that the browser keeps your record. If it can't be saved, the pa
 ### Only tested
 
 - Dealing succeeds. In 2,100 throws of the nights the checks above refuse none, and for every level and aim at least one throw in five can be dealt. A plain search finds no shorter way back, on three parties for each night and one for each aim of the first three levels.
+- Moving only what's out of place, and wasting no move, earns three stars whichever twin goes where. That's played on generated deals of every night, level and aim, with each free choice made at random.
 - Links go on dealing the same parties, by a checksum of 300 deals for each night, level and aim. An encore's dances vary from deal to deal. A record from before there were encores opens whole.
 - Each of a party's changes can be seen, and each dance keeps or breaks the groups as it says.
 - Each grocery's picture stays inside its spot, in the fridge and on the counter, and facing either way. That's measured in Chromium, in six windows from 320 to 2,560 pixels wide. It's for things at rest: one that's being carried passes in front of the others, those that are awake sway, and the bubbles that mark mistakes cover a corner of a spot.

@@ -74,18 +74,39 @@ spec fn mess(kitchen: Kitchen, original: Kitchen) -> Int {
   range_list(0, original.spots.size).count(spot => not is_right(kitchen, original, spot))
 }
 
+// One for each pair of twins that the party left both out of place. They can end either way round,
+// and one way may split a ring in two, which takes one more rest on the counter.
+pub fn spare_moves(party: Party) -> Size {
+  claim (result > 0) == any spot in 0..party.original().spots.size {
+    any twin in 0..spot { are_stray_twins(party, spot, twin) }
+  }
+
+  party.original()
+    .all_spots()
+    .count(spot => any twin in 0..spot { are_stray_twins(party, spot, twin) })
+}
+
+// When the door reopens, these spots hold identical things, and both are meant for something else.
+fn are_stray_twins(party: Party, a: Int, b: Int) -> Bool {
+  party.scrambled().at(a)?.kind is some(kind)
+    and party.scrambled().at(b)?.kind == kind
+    and party.original().at(a)?.kind != kind
+    and party.original().at(b)?.kind != kind
+}
+
 pub type Stars = Int where 0 <= it <= 3
 
 // A fridge that's not quite right earns a star if at least half of the mess is gone.
 pub fn stars_for(party: Party, kitchen: Kitchen, moves: Int) -> Stars {
   claim (result >= 2) == is_restored(kitchen, party.original())
-  claim (result == 3) == (is_restored(kitchen, party.original()) and moves <= party.par())
+  claim (result == 3)
+    == (is_restored(kitchen, party.original()) and moves <= party.par() + spare_moves(party))
   claim (result >= 1)
     == (2 * mess(kitchen, party.original()) <= mess(party.scrambled(), party.original()))
 
   mistakes = count_mistakes(kitchen, party.original())
   if mistakes == 0 {
-    return if moves <= party.par() { 3 } else { 2 }
+    return if moves <= party.par() + spare_moves(party) { 3 } else { 2 }
   }
 
   if mistakes <= count_mistakes(party.scrambled(), party.original()) / 2 { 1 } else { 0 }

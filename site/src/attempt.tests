@@ -14,6 +14,21 @@ test "twins that have traded places aren't mistakes" {
   expect count_mistakes(attempt.kitchen, example_party().original()) == 0
 }
 
+test "twins earn a spare move only if both stand on spots that are meant for something else" {
+  // The yogurts belong on spots 1 and 2.
+  (ring, spare) = each(
+    ([3, 4, 5, 6], 0),  // Neither moves.
+    ([1, 3, 4, 5], 0),  // One does.
+    ([2, 1, 3, 4], 0),  // Both do, but one lands on the other's spot.
+    ([1, 3, 2, 4], 1),
+  )
+  var party = Party(example_party().original())
+  party.dance(Dance { step: :conga, spots: ring.list() })
+  expect spare_moves(party) == spare
+  expect stars_for(party, party.original(), 5 + spare) == 3
+  expect stars_for(party, party.original(), 6 + spare) == 2
+}
+
 test "one star takes clearing half of the mess" {
   expect stars(attempt_with([(3, 4)], turns: [0])) == 1  // Two of five mistakes are left.
   expect stars(attempt_with([(3, 4)])) == 0              // Three are.

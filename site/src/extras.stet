@@ -117,6 +117,9 @@ view Rules(on.close) {
       "An exact fridge earns two stars, or three within the stated number of moves. Clearing half of the mess earns one."
     </p>
     <p>
+      "For the third star, you get one spare move for each pair of identical things that both stand, when the door reopens, on spots meant for something else. So it doesn't matter which of the two goes where."
+    </p>
+    <p>
       "An encore practices your weakest memory. It has extra dances of the kind that you've caught least in your last ten parties: those that keep the groups (places), those that break them (groups), or turns."
     </p>
     <p>

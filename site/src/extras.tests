@@ -138,6 +138,15 @@ test "the rules say what swapping identical things can cost" {
     == "Identical things in each other's places are never a mistake. But every carry is a move, so swapping them can cost the third star."
 }
 
+test "the rules say when she has a spare move" {
+  tab = open_tab("/")
+  tab.click("How to play")
+  expect tab.has_text(
+    css("dialog"),
+    "one spare move for each pair of identical things that both stand, when the door reopens, on spots meant for something else",
+  )
+}
+
 test "the rules explain a drop on a taken spot" {
   tab = open_tab("/")
   tab.click("How to play")

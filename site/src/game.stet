@@ -29,6 +29,7 @@ pub live fridge = @ticket.occasion.fridge()
 pub live kitchen = @round.kitchen()
 pub live review = @round.review()
 pub live stars = @round.stars()
+pub live needed_a_spare_move = @round.needed_a_spare_move()
 pub live can_undo = @round.can_undo()
 
 fn linked_ticket() -> Ticket? { Ticket.parse(try router.query("party")) }

@@ -13,6 +13,11 @@ import ./words
 
 pub view Results() {
   <Score/>
+  if game.needed_a_spare_move {
+    <p class="spare">
+      "A spare move saved your third star: you get one for each pair of identical things that were both out of place."
+    </p>
+  }
   <tabs.Tabs
     id="showing"
     aria-label="What the fridge shows"

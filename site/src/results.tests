@@ -1,7 +1,7 @@
 import test_tabs { BrowserTab, css }
 import ./playing {
-  carry, drawn, finish, open_scrambled, original, restore_monday, scrambled, spot, swap,
-  swap_by_key, turn_around,
+  carry, drawn, finish, open_scrambled, move_by_key, carry_by_key, ticket_in, original,
+  restore_monday, scrambled, spot, swap, swap_by_key, turn_around,
 }
 
 with test_tabs
@@ -168,6 +168,8 @@ test "where no catch is taken away, the verdict has its usual reason" {
   ]
 }
 
+const spare_move_sentence = "A spare move saved your third star: you get one for each pair of identical things that were both out of place."
+
 // Each drag takes something straight to a right spot, starting with the noodle box on shelf 2,
 // spot 4. The last of them leaves the chili sauce on the counter.
 fn drag_thursday_back() -> BrowserTab {
@@ -182,10 +184,55 @@ fn drag_thursday_back() -> BrowserTab {
 test "starting with the other noodle box takes one more move, and still earns three stars" {
   tab = drag_thursday_back()
   tab.drag(spot(16), spot(12))
+
+  // Until she finishes, the note counts against the stated number alone.
+  expect tab.texts(css(".moves :is(p, span)")) == ["13 moves made. It can be done in 12.", "+1"]
+  expect not tab.has_text(css("body"), "spare")
   finish(tab)
   expect summary(tab) == [
     "Not a crumb out of place",
     "3 of 3 stars",
     "16 of 16 exactly right, in 13 moves. It could be done in 12.",
   ]
+  expect tab.texts(css(".spare")) == [spare_move_sentence]
+  expect tab.is_visible("Thursday, 3 of 3 stars")
+}
+
+test "one carry more than her spare move allows earns two stars" {
+  tab = drag_thursday_back()
+  tab.drag(spot(16), spot(17))
+  tab.drag(spot(17), spot(12))
+  finish(tab)
+  expect summary(tab) == [
+    "Right, the long way round",
+    "2 of 3 stars",
+    "16 of 16 exactly right, in 14 moves. It could be done in 12.",
+  ]
+  expect tab.count(css(".spare")) == 0
+}
+
+test "she has a spare move for each pair of stray twins, and is only told when one saved a star" {
+  set_time_limit(2m)
+  (code, par, moves, stars, is_told) = each(
+    ("thursday-1", 12, 12, 3, false),
+    ("thursday-2", 12, 13, 2, false),  // Its twins stay in the door.
+    ("sunday-4", 21, 22, 3, true),
+    ("sunday-4", 21, 23, 3, true),
+    ("sunday-4", 21, 24, 2, false),
+  )
+  tab = open_scrambled("/?party={code}")
+  party = ticket_in(tab).party()
+  (size, way_back) = (party.original().fridge_size(), party.way_back())
+
+  // The first thing to reach the counter goes round it, until the extra moves are spent.
+  :carry(first, _) = way_back[0] else panic("the way back starts with a carry")
+  carry_by_key(tab, first, size + (moves - par) % 3)
+  for left in reverse 0..moves - par { carry_by_key(tab, size + (left + 1) % 3, size + left % 3) }
+  for move in way_back[1..] { move_by_key(tab, move) }
+  finish(tab)
+  expect summary(tab)[1..] == [
+    "{stars} of 3 stars",
+    "{size} of {size} exactly right, in {moves} moves. It could be done in {par}.",
+  ]
+  expect tab.is_visible(spare_move_sentence) == is_told
 }

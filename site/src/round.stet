@@ -1,6 +1,6 @@
 // One round, from studying the fridge to seeing how it went. The page can only change a round by
 // these functions, so what's claimed here holds whatever is pressed, and in whatever order.
-import ./attempt { Attempt, Stars, is_restored, stars_for }
+import ./attempt { Attempt, Stars, is_restored, spare_moves, stars_for }
 import ./fewest { has_no_shortcut }
 import ./kitchen { Kitchen, Move, counter_size, has_same_items, played }
 import ./nights { Ticket }
@@ -143,11 +143,15 @@ spec fn Round.is_counter_clear(self) -> Bool {
 pub fn Round.stars(self) -> Stars {
   spec is_exact = is_restored(@attempt.kitchen, @party.original())
   claim result == stars_for(@party, @attempt.kitchen, @attempt.made.size)
-  claim (result == 3) == (is_exact and @attempt.made.size == @party.par())
+  claim (result == 3)
+    == (is_exact and @party.par() <= @attempt.made.size <= @party.par() + spare_moves(@party))
   claim if @attempt.kitchen == @party.scrambled() { result == 0 }
 
   stars_for(@party, @attempt.kitchen, @attempt.moves())
 }
+
+// Whether she has three stars, and would have had two without her spare moves.
+pub fn Round.needed_a_spare_move(self) -> Bool { @stars() == 3 and @attempt.moves() > @party.par() }
 
 pub fn Round.review(self) -> Review {
   claim result.fridge == @ticket.occasion.fridge()
