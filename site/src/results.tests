@@ -236,3 +236,47 @@ test "she has a spare move for each pair of stray twins, and is only told when o
   ]
   expect tab.is_visible(spare_move_sentence) == is_told
 }
+
+// What the fridge cam says of her, for each dance in turn.
+fn remarks_on_camera(tab: BrowserTab, dances: Int) -> List<Text> {
+  tab.click("Fridge cam")
+  var remarks = List<Text>()
+  for _ in 0..dances {
+    tab.click("Step forward")
+    remarks.push(tab.texts(css(".caption b")).join(" "))
+  }
+
+  remarks
+}
+
+test "swapping the butter and the ketchup mends no group, here, on the cam or in the notebook" {
+  tab = finish_with([(0, 9)])
+  expect memory(tab)[0] == "The groceries have you fooled"
+  expect memory(tab)[2..] == ["0 of 1", "0 of 1", "0 of 1"]
+  expect score(tab)[1] == "6 of 12"
+  expect tab.texts(css(".legend li")) == [
+    "1 in the right spot, facing the wrong way",
+    "4 with the right group, in the wrong spot",
+    "1 in the wrong company",
+  ]
+  expect remarks_on_camera(tab, 3)[1] == "Gatecrash. You didn't put it right."
+  tab.reload()
+  tab.click("Your memory so far")
+  expect memory(tab, within: "dialog")[2..] == ["0 of 1", "0 of 1", "0 of 1"]
+}
+
+test "undoing part of a conga mends no group that's still as split" {
+  tab = open_scrambled("/?party=encore-1-groups-429776027")
+  swap_by_key(tab, 4, 2)  // The ketchup and the yogurt.
+  finish(tab)
+  expect tab.texts(css(".memory li"))[1] == "Changes that broke groups 0 of 2"
+}
+
+test "groups that she has gathered count as mended, though another dance's stray is beside them" {
+  tab = open_scrambled("/?party=encore-1-groups-1")
+  swap_by_key(tab, 8, 9)   // The ketchup and the beet jar in the door.
+  swap_by_key(tab, 9, 10)  // The ketchup and the soy sauce.
+  finish(tab)
+  expect tab.texts(css(".memory li"))[1] == "Changes that broke groups 1 of 2"
+  expect remarks_on_camera(tab, 3)[2] == "Gatecrash. You mended the groups, but not the order."
+}
