@@ -7,8 +7,8 @@ part proofs/recall
 import json { Json }
 import ./attempt { is_restored, is_right, stars_for }
 import ./fridges { Fridge }
-import ./groceries { Item }
-import ./kitchen { Kitchen, are_twins_traded }
+import ./groceries { Group, Item }
+import ./kitchen { Kitchen, are_twins_traded, has_same_items }
 import ./party { Dance, Effect, Party }
 
 pub data Tally { caught: Size = 0, total: Size = 0 } where caught <= total

@@ -82,6 +82,32 @@ pub proof fn nothing_is_together_by_itself(review: Review, dance: Dance, home: I
   prove if review.is_in_good_company(spot) { review.has_company(spot) }
 }
 
+// How many things of a group one zone holds.
+spec fn Review.share_of(self, group: Group, kitchen: Kitchen, zone: Int) -> Int {
+  range_list(0, @fridge.per_shelf)
+    .count(i => kitchen.at(zone * @fridge.per_shelf + i)?.kind.group == group)
+}
+
+// She found a group split, with some of it in the zone `fullest`, and has left no more than that
+// together anywhere. Then she's never told that she mended a dance that had one of its things.
+pub proof fn a_group_left_as_split_is_never_mended(
+  review: Review,
+  dance: Dance,
+  group: Group,
+  fullest: Int,
+) {
+  spec found = review.share_of(group, review.party.scrambled(), fullest)
+
+  require review.is_complete() and has_same_items(review.answer, review.party.original())
+  require any home in dance.spots { review.party.original().at(home)?.kind.group == group }
+  require 0 <= fullest < review.fridge.zone_count() and found < review.fridge.per_shelf
+  require every zone in 0..review.fridge.zone_count() {
+    review.share_of(group, review.answer, zone) <= found
+  }
+
+  claim review.outcome(dance) != :regrouped
+}
+
 // One stranger doesn't put a whole group in the wrong company, whichever shelf the group is on.
 pub proof fn one_stranger_spoils_no_group(review: Review, spot: Int, stranger: Int) {
   require review.is_complete() and 0 <= spot < review.fridge.size()
