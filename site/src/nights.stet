@@ -99,7 +99,7 @@ pub proof fn a_code_names_one_ticket(ticket: Ticket, other: Ticket) {
 
 // The dances are chosen so that every party is tight. If a slip there made one that wasn't, it
 // would be thrown again, and never reach the player. So is an encore whose dances move most of a
-// group to one shelf, where it would count as regrouped before anyone had touched it.
+// group to one shelf, where it would look together before anyone had touched it.
 pub fn Ticket.party(self) -> Party {
   claim result.original().fridge_size() == @occasion.fridge().size()
   claim @occasion.calls_for(result.acts.map(act => act.dance.step))

@@ -48,7 +48,7 @@ pub fn Recall.reading(self) -> Reading {
 // How well one item was placed. One that's `nearby` is in the wrong spot, but with its own group.
 pub type Mark = exact | backward | nearby | astray
 
-// A dance is `regrouped` if it broke the groups, and its dancers are with them again, out of order.
+// A dance is `regrouped` if it broke the groups, and she has mended them but not their order.
 pub type Outcome = undone | regrouped | missed
 
 pub data Review { fridge: Fridge, party: Party, answer: Kitchen }
@@ -96,6 +96,37 @@ spec fn Review.is_stranger(self, other: Int, spot: Int) -> Bool {
     and @answer.at(other)?.kind.group != @answer.at(spot)?.kind.group
 }
 
+// This spot's zone has all of its thing's group, or more of it than any had when the door reopened.
+fn Review.has_gathered(self, spot: Int) -> Bool {
+  claim if 0 <= spot < @fridge.size() { result == @is_less_split(spot) }
+
+  group = @answer.at(spot)?.kind.group else return false
+  together = @count_in(@answer, @fridge.zone_of(spot), group)
+  together == @fridge.per_shelf or every zone in 0..@fridge.zone_count() {
+    together > @count_in(@party.scrambled(), zone, group)
+  }
+}
+
+fn Review.count_in(self, kitchen: Kitchen, zone: Int, group: Group) -> Int {
+  claim result == @share_of(group, kitchen, zone)
+
+  @fridge.spots_in(zone).count(spot => kitchen.at(spot)?.kind.group == group)
+}
+
+spec fn Review.is_less_split(self, spot: Int) -> Bool {
+  group = @answer.at(spot)?.kind.group else return false
+  share = @share_of(group, @answer, spot / @fridge.per_shelf)
+  share == @fridge.per_shelf or not any zone in 0..@fridge.zone_count() {
+    @share_of(group, @party.scrambled(), zone) >= share
+  }
+}
+
+// How many things of a group one zone holds.
+spec fn Review.share_of(self, group: Group, kitchen: Kitchen, zone: Int) -> Int {
+  range_list(0, @fridge.per_shelf)
+    .count(i => kitchen.at(zone * @fridge.per_shelf + i)?.kind.group == group)
+}
+
 pub fn Review.count(self, mark: Mark) -> Int {
   claim result == range_list(0, @fridge.size()).count(spot => @mark(spot) == mark)
 
@@ -107,8 +138,8 @@ pub fn Review.outcome(self, dance: Dance) -> Outcome {
   claim (result == :regrouped)
     == (dance.step.effect == :breaks_groups and @has_caught(dance) and not @is_in_place(dance))
 
-  dancers = dance.spots.filter_map(spot => @party.original().at(spot))
   if dance.step == :pirouette {
+    dancers = dance.spots.filter_map(spot => @party.original().at(spot))
     faces_right =
       dancers.all(dancer => @lookalikes(@answer, dancer) >= @lookalikes(@party.original(), dancer))
     return if faces_right { :undone } else { :missed }
@@ -116,9 +147,21 @@ pub fn Review.outcome(self, dance: Dance) -> Outcome {
 
   if dance.spots.all(spot => @mark(spot) is :exact | :backward) { return :undone }
 
-  strays = @fridge.all_spots().filter(spot => not @is_in_good_company(spot))
-  is_together = strays.all(spot => dancers.all(dancer => @answer.at(spot)?.kind != dancer.kind))
-  if dance.step.effect == :breaks_groups and is_together { :regrouped } else { :missed }
+  if dance.step.effect == :breaks_groups and @has_mended(dance) { :regrouped } else { :missed }
+}
+
+fn Review.has_mended(self, dance: Dance) -> Bool {
+  claim result == @is_regrouped(dance)
+
+  @fridge.all_spots()
+    .filter(spot => @holds_a_dancer(spot, dance))
+    .all(spot => @is_in_good_company(spot) and @has_gathered(spot))
+}
+
+// She left one of the dance's things at this spot, or its twin.
+fn Review.holds_a_dancer(self, spot: Int, dance: Dance) -> Bool {
+  @answer.at(spot) is some(item)
+    and dance.spots.any(home => @party.original().at(home)?.kind == item.kind)
 }
 
 pub spec fn Review.has_caught(self, dance: Dance) -> Bool {
@@ -133,22 +176,30 @@ pub spec fn Review.has_caught(self, dance: Dance) -> Bool {
   }
 }
 
-// Someone who leaves the scramble as she finds it catches none of the party's dances.
+// Someone who leaves the scramble as she finds it catches none of the party's dances, and each one
+// that broke the groups has left something among strangers. This decides which throws are dealt, so
+// any change in its answers changes the parties that links name.
 pub fn gives_nothing_away(fridge: Fridge, party: Party) -> Bool {
   untouched = Review { fridge, party, answer: party.scrambled() }
-  party.acts.all(act => untouched.outcome(act.dance) == :missed)
+  strays = fridge.all_spots().filter(spot => not untouched.is_in_good_company(spot))
+  party.acts.all(
+    act => untouched.outcome(act.dance) == :missed
+      and (act.dance.step.effect != :breaks_groups
+        or strays.any(spot => untouched.holds_a_dancer(spot, act.dance)))
+  )
 }
 
 spec fn Review.is_in_place(self, dance: Dance) -> Bool {
   every spot in dance.spots { @has_right_kind(spot) }
 }
 
-// Each dancer, and any twin that it has, is with its group.
+// Each dancer, and any twin that it has, is with its group, which is whole or less split than it
+// was.
 spec fn Review.is_regrouped(self, dance: Dance) -> Bool {
   every spot in 0..@fridge.size() {
     every home in dance.spots {
       if @party.original().at(home) is some(dancer) and @answer.at(spot)?.kind == dancer.kind {
-        @is_with_its_group(spot)
+        @is_with_its_group(spot) and @is_less_split(spot)
       }
     }
   }

@@ -56,7 +56,31 @@ test "most of a group is together, even on another group's shelf" {
   // The carrot and the apple are beside the olives, and the honey and the jam beside the melon.
   review = review_of([(7, 9), (3, 6), (4, 7)])
   expect review.count(:nearby) == 4 and review.count(:astray) == 0
-  expect outcomes(review)[2] == :regrouped
+
+  // But two of the fruit and veg were together when the door reopened, so that's no mend.
+  expect outcomes(review)[2] == :missed
+}
+
+test "of the 66 swaps on a Monday's fridge, only the one that mends the groups is credited" {
+  party = Ticket { occasion: :night(:monday), seed: 1 }.party()
+  for b in 0..12 {
+    for a in 0..b {
+      answer = party.scrambled().through([:carry(a, 12), :carry(b, a), :carry(12, b)])[3]
+      caught = Review { fridge: :compact, party, answer }.recall().groups.caught
+      expect caught == Int((a, b) == (2, 11))  // The mustard and the cheese.
+    }
+  }
+}
+
+test "a dancer's twin has to be with its group too" {
+  var party = Party(example_party().original())
+  party.dance(Dance { step: :hop, spots: [1, 3] })
+  mended = party.scrambled().through([:carry(1, 12), :carry(3, 1), :carry(4, 3), :carry(12, 4)])[4]
+  expect outcomes(Review { fridge: :compact, party, answer: mended }) == [:regrouped]
+
+  // The yogurt that didn't dance trades places with the apple.
+  answer = mended.through([:carry(2, 12), :carry(7, 2), :carry(12, 7)])[3]
+  expect outcomes(Review { fridge: :compact, party, answer }) == [:missed]
 }
 
 test "milk that faces the right way counts, even in the wrong spot" {

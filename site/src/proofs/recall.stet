@@ -28,6 +28,7 @@ pub proof fn an_exact_fridge_is_never_faulted(review: Review) {
     review.recall().reading() == :places_and_groups
   }
 
+  prove every act in review.party.acts { review.has_caught(act.dance) }
   prove review.spoiled() == 0
   prove if review.party.has_moved_something() { review.put_right() > 0 }
 }
@@ -57,6 +58,10 @@ pub proof fn whole_groups_are_always_credited(review: Review) {
   claim if review.party.tries_both_memories() {
     review.recall().reading() is :places_and_groups | :groups_only
   }
+
+  prove every spot in 0..review.fridge.size() { review.is_with_its_group(spot) }
+  prove every spot in 0..review.fridge.size() { review.is_less_split(spot) }
+  prove every act in review.party.acts { review.is_regrouped(act.dance) }
 }
 
 // Another thing of the same group stands in this spot's zone.
@@ -80,12 +85,6 @@ pub proof fn nothing_is_together_by_itself(review: Review, dance: Dance, home: I
   }
 
   prove if review.is_in_good_company(spot) { review.has_company(spot) }
-}
-
-// How many things of a group one zone holds.
-spec fn Review.share_of(self, group: Group, kitchen: Kitchen, zone: Int) -> Int {
-  range_list(0, @fridge.per_shelf)
-    .count(i => kitchen.at(zone * @fridge.per_shelf + i)?.kind.group == group)
 }
 
 // She found a group split, with some of it in the zone `fullest`, and has left no more than that
@@ -206,6 +205,15 @@ proof fn twins_have_one_outcome(review: Review, traded: Kitchen, a: Int, b: Int,
     other.is_in_good_company(spot) == review.is_in_good_company(spot)
   }
 
-  prove review.fridge.all_spots().filter(spot => not other.is_in_good_company(spot))
-    == review.fridge.all_spots().filter(spot => not review.is_in_good_company(spot))
+  prove every group: Group {
+    every zone in 0..review.fridge.zone_count() {
+      other.share_of(group, traded, zone) == review.share_of(group, review.answer, zone)
+    }
+  }
+
+  prove every spot in 0..review.fridge.size() {
+    other.is_less_split(spot) == review.is_less_split(spot)
+  }
+
+  prove other.is_regrouped(dance) == review.is_regrouped(dance)
 }
