@@ -1,4 +1,4 @@
-import test_tabs { BrowserTab, css, open_tab, wait }
+import test_tabs { BrowserTab, css, open_blank_tab, open_tab, wait }
 import ./playing {
   Recent, billing, choose_encore, drawn, finish, level, monday, open_scrambled, open_with_record,
   read_lately, restore, restore_monday, sit_out_the_party, swap_by_key,
@@ -184,4 +184,28 @@ test "on a small phone, a full notebook and the rules open at the top, with thei
       tab.click("Back to the fridge")
     }
   }
+}
+
+fn heading(tab: BrowserTab) -> Text { tab.texts(css(".note h2"))[0] }
+
+test "on a phone, a second tap on the way out of the rules doesn't go through to the game" {
+  set_time_limit(2m)
+  (width, height, button, before, after) = each(
+    (390, 844, "That's how it was", "Put it all back", "They got away with it"),
+    (360, 740, "Close the door", "Take a good look", "You hear nothing suspicious"),
+  )
+  tab = open_blank_tab()
+  tab.add_touch_screen()
+  tab.resize(width, height)
+  tab.visit(monday)
+  if button == "That's how it was" { sit_out_the_party(tab) }
+  tab.tap("How to play")
+  wait(1s)
+  tab.tap("Back to the fridge")
+  wait(500ms)
+  tab.tap(button)
+  expect heading(tab) == before and tab.stored(:local, "fridge-party") is none
+  wait(1s)
+  tab.tap(button)
+  expect heading(tab) == after
 }
