@@ -209,3 +209,64 @@ test "on a phone, a second tap on the way out of the rules doesn't go through to
   tab.tap(button)
   expect heading(tab) == after
 }
+
+type Exit = button | escape | outside
+type Press = mouse | finger | enter | space
+
+fn glance_at(tab: BrowserTab, sheet: Str, exit: Exit) {
+  tab.click(sheet)
+  match exit {
+    :button => tab.click("Back to the fridge")
+    :escape => tab.press("escape")
+    :outside => {
+      tab.point_at(css("dialog"), -5.0, 50.0)
+      tab.pointer_down()
+      tab.pointer_up()
+    }
+  }
+
+  expect tab.count(css("dialog")) == 0
+}
+
+fn press_with(tab: BrowserTab, press: Press, button: Str) {
+  match press {
+    :mouse => tab.click(button)
+    :finger => tab.tap(button)
+    :enter | :space => tab.press_in(button, press.name)
+  }
+}
+
+test "however a sheet closes, for a second only a key can do what can't be taken back" {
+  set_time_limit(3m)
+  (sheet, exit) = (each("How to play", "Your memory so far"), Exit.all[each(0..3)])
+  (tab, press) = (open_tab(monday), Press.all[each(0..4)])
+  for button in ["Close the door", "That's how it was"] {
+    before = heading(tab)
+
+    // The second runs from the latest closing.
+    for _ in 0..2 {
+      glance_at(tab, sheet, exit)
+      for pause in [0ms, 600ms, 300ms] {
+        wait(pause)
+        press_with(tab, if press == :finger { :finger } else { :mouse }, button)
+        expect heading(tab) == before
+      }
+    }
+
+    if press is :mouse | :finger { wait(150ms) }
+    press_with(tab, press, button)
+    expect heading(tab) != before
+    wait(5s)
+  }
+}
+
+test "nothing else is held up when a sheet closes" {
+  tab = open_scrambled()
+  glance_at(tab, "How to play", :button)
+  playing.carry(tab, 0, 12)
+  expect playing.move_count(tab) == "1 move"
+  tab.click("Undo")
+  expect playing.move_count(tab) == "0 moves"
+  tab.click("Friday, 0 of 3 stars")
+  expect billing(tab) == "Friday · Disco on ice"
+}
