@@ -22,6 +22,7 @@ It's HTML and SVG, written in Stet. Stet's pages are experimental, and this one 
 - On a keyboard, the arrows go from spot to spot, Enter picks up and puts down, T turns, Escape lets go and Ctrl+Z undoes. Before and after the tidying, the arrows name each grocery, as pointing at it does.
 - Once the counter is clear, press "That's how it was". An exact fridge earns two stars, or three within the stated number of moves plus any spare ones. Clearing half of the mess earns one.
 - You have one spare move for each pair of identical things that both stand, when the door reopens, on spots meant for something else. So it doesn't matter which of them goes where. The stated number is still the fewest possible, and nothing shows a spare move while you tidy. If one saves your third star, the results say so.
+- For one second after "How to play" or the notebook closes, a tap or click on "Close the door" or "That's how it was" does nothing, since it may have been meant for the sheet. The keyboard isn't held up, and nor is anything else.
 
 Afterward each thing is marked as exactly right, facing the wrong way, with its group or in the wrong company. It's with its group if its shelf, whichever that is, has at most one thing of another group. The door's racks are judged a shelf's worth at a time.
 
@@ -133,7 +134,7 @@ Nor do they say that the browser keeps your record. If it can't be saved, the pa
 - From 320 pixels wide, the eight choices hold their words and don't overlap, and the notebook opens at its top with its buttons in view. On three phones on their sides, 844 by 390 among them, the largest fridge and its counter show without scrolling.
 - In all four fridges, the keys reach every spot and every tooltip, before, during and after the tidying.
 - Identical groceries are drawn alike, and different ones aren't, nor is a lopsided one once it has turned. That's judged by where a picture's parts are, and not by its colors.
-- The page itself: clicks, drags, which taken spot lights up, touch, keys, the two films, links, encores in one tab and in two, the notebook, saving, reloading at any point of a round, the questions before starting afresh or leaving a round, and the figures that it shows. Generated rounds are played on it by keyboard and by dragging, with reloads, and compared with a plain model from the scramble to what's saved.
+- The page itself: clicks, drags, which taken spot lights up, touch, keys, the two films, links, encores in one tab and in two, the notebook, a second tap as a sheet closes, saving, reloading at any point of a round, the questions before starting afresh or leaving a round, and the figures that it shows. Generated rounds are played on it by keyboard and by dragging, with reloads, and compared with a plain model from the scramble to what's saved.
 
 That a round is kept again when Back brings its page out of the browser's cache was only tried by hand.
 

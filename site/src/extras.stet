@@ -22,8 +22,23 @@ action share() {
   }
 }
 
+// It runs for a second after a sheet has closed.
+action settle() {
+  restart if running
+
+  await sleep(1s)
+}
+
+// Whether a press may have been meant for a sheet that has just closed. A key's has no click count.
+pub fn may_be_stray(press: PointerEvent) -> Bool { settle.running and press.click_count > 0 }
+
 pub view Extras() {
   var open: Sheet? = none
+
+  fn close() {
+    @open = none
+    settle()
+  }
 
   <div class="extras">
     <button
@@ -52,8 +67,8 @@ pub view Extras() {
     </button>
   </div>
   match @open {
-    some(:notebook) => <Notebook on.close={@open = none}/>
-    some(:rules) => <Rules on.close={@open = none}/>
+    some(:notebook) => <Notebook on.close={close()}/>
+    some(:rules) => <Rules on.close={close()}/>
     none => {}
   }
 }

@@ -1,7 +1,7 @@
-import test_tabs { BrowserTab, css, open_blank_tab, open_tab, wait }
+import test_tabs { BrowserTab, css, open_blank_tab, open_tab, role, wait }
 import ./playing {
-  Recent, billing, choose_encore, drawn, finish, level, monday, open_scrambled, open_with_record,
-  read_lately, restore, restore_monday, sit_out_the_party, swap_by_key,
+  Recent, billing, choose_encore, close_sheet, drawn, finish, level, monday, open_scrambled,
+  open_with_record, read_lately, restore, restore_monday, sit_out_the_party, swap_by_key,
 }
 
 with test_tabs
@@ -37,7 +37,7 @@ fn nothing_lately() -> Recent { Recent { parties: [], bars: [], next: places_nex
 fn all_time(tab: BrowserTab) -> List<Text> {
   tab.click("Your memory so far")
   found = tab.texts(css("dialog p"))[..1] + tab.texts(css("dialog .memory li b"))
-  tab.click("Back to the fridge")
+  close_sheet(tab)
   found
 }
 
@@ -214,7 +214,7 @@ type Exit = button | escape | outside
 type Press = mouse | finger | enter | space
 
 fn glance_at(tab: BrowserTab, sheet: Str, exit: Exit) {
-  tab.click(sheet)
+  tab.click(role(:button, sheet))
   match exit {
     :button => tab.click("Back to the fridge")
     :escape => tab.press("escape")

@@ -1,5 +1,6 @@
 // The note beside the fridge, which says what to do next.
 import icons { Icon }
+import ./extras
 import ./game
 import ./hand
 import ./results { Results }
@@ -36,7 +37,7 @@ view Studying() {
   <p>
     "The groceries dance whenever the door shuts. Remember where all {game.fridge.size()} stand, and which way they face. There's no clock."
   </p>
-  <button class="primary" on.click={game.close_door()}>
+  <button class="primary" on.click={if not extras.may_be_stray(event) { game.close_door() }}>
     <Icon name={icons.refrigerator}/>"Close the door"
   </button>
 }
@@ -52,7 +53,7 @@ view Restoring() {
     <button disabled={not game.can_undo} on.click={hand.undo()}>
       <Icon name={icons.undo_2}/>"Undo"
     </button>
-    <button class="primary" on.click={hand.finish()}>
+    <button class="primary" on.click={if not extras.may_be_stray(event) { hand.finish() }}>
       <Icon name={icons.check}/>"That's how it was"
     </button>
   </div>

@@ -111,6 +111,12 @@ pub fn open_with_record(record: Str, address: Str = "/") -> BrowserTab {
 
 pub fn choose_encore(tab: BrowserTab) { tab.click(css("nav .encore")) }
 
+// It waits out the second in which a click can't close the door or end the round.
+pub fn close_sheet(tab: BrowserTab) {
+  tab.click("Back to the fridge")
+  wait(1s)
+}
+
 // What the notebook has under "Lately".
 pub data Recent { parties: List<Text>, bars: List<Text>, next: Text }
 
@@ -122,7 +128,7 @@ pub fn read_lately(tab: BrowserTab) -> Recent {
   }
 
   (bars, next) = (tab.texts(css(".lately ul b")), tab.texts(css(".lately .next"))[0])
-  tab.click("Back to the fridge")
+  close_sheet(tab)
   Recent { parties, bars, next }
 }
 

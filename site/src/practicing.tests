@@ -1,9 +1,9 @@
 // The encore, as it's played on the page.
 import test_tabs { BrowserTab, css, open_tab }
 import ./playing {
-  billing, carry_by_key, choose_encore, drawn, finish, leave_untouched, level, monday, move_count,
-  open_scrambled, open_with_record, read_lately, restore, sit_out_the_party, spot, swap_by_key,
-  ticket_in,
+  billing, carry_by_key, choose_encore, close_sheet, drawn, finish, leave_untouched, level, monday,
+  move_count, open_scrambled, open_with_record, read_lately, restore, sit_out_the_party, spot,
+  swap_by_key, ticket_in,
 }
 
 with test_tabs
@@ -31,7 +31,7 @@ test "her first encore takes her to level 2, and a new visit opens the next" {
   expect level(tab) == "Level 2" and tab.count(css("nav .earned")) == 0
   tab.click("Your memory so far")
   expect tab.is_visible("You've tidied up after 1 party, and have 0 of the week's 21 stars.")
-  tab.click("Back to the fridge")
+  close_sheet(tab)
 
   is_new_visit = each(false, true)
   next = if is_new_visit { open_tab("/") } else { tab }
