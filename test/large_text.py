@@ -11,15 +11,31 @@ import tempfile
 import threading
 import time
 
-# Gives a sentence for each way in which a button doesn't fit.
-FIND_FAULTS = """(selector) => {
+# Wednesday's results have the longest names, and the largest fridge has the smallest spots. The
+# second column asks for a touch screen, on which buttons are bigger.
+PARTIES = [("monday-1", False), ("wednesday-1", True), ("encore-8-turns-1", True)]
+
+# The text's size, and the window's width and height. The layout changes at widths that grow with
+# the text, so after the usual windows come the narrowest that get each of the wider layouts.
+SCREENS = [(size, 360, 740) for size in [16, 18, 20, 22, 24]] + [
+    (24, width, height)
+    for width, height in [(412, 915), (740, 360), (1280, 720)]
+    + [(rems * 24 + 1, 740) for rems in [20, 24, 40, 58, 66]]
+    + [(40 * 24 + 1, 400)]
+]
+
+# Gives a sentence for each way in which a button, or a box of text, doesn't fit.
+FIND_FAULTS = """() => {
   const faults = [];
   const isWithin = (inner, outer) =>
     inner.left >= outer.left - 0.5 && inner.right <= outer.right + 0.5;
   const isLevel = (inner, outer) => inner.top >= outer.top - 2 && inner.bottom <= outer.bottom + 2;
+  const overlaps = (a, b) =>
+    Math.min(a.right, b.right) > Math.max(a.left, b.left) + 0.5 &&
+    Math.min(a.bottom, b.bottom) > Math.max(a.top, b.top) + 0.5;
   const nameOf = (button) => button.ariaLabel ?? button.textContent;
-  const buttons = [...document.querySelectorAll(selector)].filter((it) => it.checkVisibility());
-  if (buttons.length === 0) faults.push(`nothing matches ${selector}`);
+  const buttons = [...document.querySelectorAll("button")].filter((it) => it.checkVisibility());
+  if (buttons.length === 0) faults.push("there are no buttons");
   for (const button of buttons) {
     const box = button.getBoundingClientRect();
     const fault = (what) => faults.push(`"${nameOf(button)}" ${what}`);
@@ -43,6 +59,15 @@ FIND_FAULTS = """(selector) => {
     }
 
     if (!parts.every((it) => isWithin(it, box) && isLevel(it, box))) fault("doesn't hold its words");
+
+    const group = button.closest("header, .note, dialog");
+    for (const other of group?.querySelectorAll("button, h1") ?? []) {
+      if (other !== button && overlaps(box, other.getBoundingClientRect())) fault("overlaps another");
+    }
+  }
+
+  for (const box of document.querySelectorAll(".note, dialog, .memory, .lately")) {
+    if (box.scrollWidth > box.clientWidth) faults.push(`"${box.classList[0]}" spills its contents`);
   }
 
   return faults;
@@ -101,12 +126,14 @@ class Browser:
         self.wait_for(selector)
         self.run("(it) => document.querySelector(it).click()", selector)
 
+    def press_escape(self):
+        self.call("Input.dispatchKeyEvent", type="rawKeyDown", key="Escape", windowsVirtualKeyCode=27)
+
     def set_screen(self, text_size, width, height):
         self.call("Page.setFontSizes", fontSizes={"standard": text_size})
         self.call("Emulation.setDeviceMetricsOverride",
                   width=width, height=height, deviceScaleFactor=1, mobile=False)
-        found = self.run("""async () => {
-          await new Promise(requestAnimationFrame);
+        found = self.run("""() => {
           return [getComputedStyle(document.documentElement).fontSize, innerWidth, innerHeight];
         }""")
         assert found == [f"{text_size}px", width, height], found
@@ -121,12 +148,59 @@ class QuietHandler(http.server.SimpleHTTPRequestHandler):
         pass
 
 
-def find_faults(browser, address):
-    browser.call("Page.navigate", url=f"{address}/?party=monday-1")
+def play(browser, address, party):
+    """Goes through every part of a round and both sheets, and names each as it's reached."""
+    browser.call("Page.navigate", url=f"{address}/?party={party}")
+    browser.wait_for(".spots")
+    yield "studying"
     browser.click(".note .primary")
+    yield "waiting"
     browser.wait_for(".moves")
-    browser.set_screen(24, 360, 740)
-    return browser.run(FIND_FAULTS, ":is(nav, .note) button")
+    yield "tidying"
+
+    # The Turn button hangs under the milk, which goes to the picture's left edge and its right.
+    milk = '.spot[aria-label*=": milk"]'
+    size = browser.run("() => document.querySelectorAll('.spot:not(.on-counter)').length")
+    for gap, edge in [(size, 0), (size + 1, size - 1)]:
+        for spot in [f"#spot-{edge}", f"#spot-{gap}", milk, f"#spot-{edge}", milk]:
+            browser.click(spot)
+        browser.wait_for(".turn")
+        yield f"holding the milk on spot {edge}"
+        browser.click(milk)
+
+    browser.click("nav .encore")
+    browser.wait_for("dialog")
+    yield "asked about leaving"
+    browser.press_escape()
+    while browser.run("() => !document.querySelector('.buttons button').disabled"):
+        browser.click(".buttons button")
+
+    browser.click(".note .primary")
+    for number in range(1, 5):
+        browser.click(f"[role=tab]:nth-of-type({number})")
+        yield f"on the results' tab {number}"
+
+    browser.click('[aria-label="How to play"]')
+    yield "in the rules"
+    browser.click("dialog .primary")
+    browser.click('[aria-label="Your memory so far"]')
+    yield "in the notebook"
+    browser.click("dialog .ghost")
+    browser.wait_for("dialog .danger")
+    yield "asked about starting afresh"
+
+
+def find_faults(browser, address):
+    faults = {}
+    for party, has_touch in PARTIES:
+        browser.call("Emulation.setTouchEmulationEnabled", enabled=has_touch)
+        for part in play(browser, address, party):
+            for screen in SCREENS:
+                browser.set_screen(*screen)
+                for fault in browser.run(FIND_FAULTS):
+                    faults.setdefault(fault, f"{party}, {part}, at {screen}")
+
+    return [f"{fault}: first on {where}" for fault, where in faults.items()]
 
 
 def main():
