@@ -132,6 +132,7 @@ Nor do they say that the browser keeps your record. If it can't be saved, the pa
 - Each grocery's picture stays inside its spot, in the fridge and on the counter, and facing either way. That's measured in Chromium, in six windows from 320 to 2,560 pixels wide. It's for things at rest: one that's being carried passes in front of the others, those that are awake sway, and the bubbles that mark mistakes cover a corner of a spot.
 - In the same windows, the note holds all that it says, and the Turn button leaves the middle of every spot free.
 - From 320 pixels wide, the eight choices hold their words and don't overlap, and the notebook opens at its top with its buttons in view. On three phones on their sides, 844 by 390 among them, the largest fridge and its counter show without scrolling.
+- With the browser's text at up to 24 pixels, from 360 wide, every button fits across the window and holds its words, all through a round and in both sheets. A page test can't enlarge the text, so test/large_text.py checks the built site, with Python and Chromium.
 - In all four fridges, the keys reach every spot and every tooltip, before, during and after the tidying.
 - Identical groceries are drawn alike, and different ones aren't, nor is a lopsided one once it has turned. That's judged by where a picture's parts are, and not by its colors.
 - The page itself: clicks, drags, which taken spot lights up, touch, keys, the two films, links, encores in one tab and in two, the notebook, a second tap as a sheet closes, saving, reloading at any point of a round, the questions before starting afresh or leaving a round, and the figures that it shows. Generated rounds are played on it by keyboard and by dragging, with reloads, and compared with a plain model from the scramble to what's saved.

@@ -23,6 +23,9 @@ body { background: var(--night); }
 
 [role="tooltip"] { border: 1px solid var(--paper); background: var(--ink); color: var(--paper); }
 
+/* A long link would push the × out of its message. */
+.toast { overflow-wrap: anywhere; }
+
 @media (prefers-reduced-motion: reduce) {
   *, ::before, ::after { animation: none !important; transition: none !important; }
 }

@@ -33,6 +33,7 @@ FIND_FAULTS = """() => {
   const overlaps = (a, b) =>
     Math.min(a.right, b.right) > Math.max(a.left, b.left) + 0.5 &&
     Math.min(a.bottom, b.bottom) > Math.max(a.top, b.top) + 0.5;
+  const groupOf = (button) => button.closest("header, .note, dialog");
   const nameOf = (button) => button.ariaLabel ?? button.textContent;
   const buttons = [...document.querySelectorAll("button")].filter((it) => it.checkVisibility());
   if (buttons.length === 0) faults.push("there are no buttons");
@@ -43,7 +44,7 @@ FIND_FAULTS = """() => {
       fault("runs off the window");
     }
 
-    const paper = button.closest(".note, dialog");
+    const paper = button.closest(".note, dialog, .toast");
     if (paper && !isWithin(box, paper.getBoundingClientRect())) fault("runs off its paper");
 
     const parts = [...button.querySelectorAll("svg")].map((icon) => icon.getBoundingClientRect());
@@ -60,9 +61,9 @@ FIND_FAULTS = """() => {
 
     if (!parts.every((it) => isWithin(it, box) && isLevel(it, box))) fault("doesn't hold its words");
 
-    const group = button.closest("header, .note, dialog");
-    for (const other of group?.querySelectorAll("button, h1") ?? []) {
-      if (other !== button && overlaps(box, other.getBoundingClientRect())) fault("overlaps another");
+    const neighbors = buttons.filter((it) => it !== button && groupOf(it) === groupOf(button));
+    if (groupOf(button) && neighbors.some((it) => overlaps(box, it.getBoundingClientRect()))) {
+      fault("overlaps another");
     }
   }
 
@@ -89,7 +90,7 @@ class Browser:
              "--no-sandbox", "--disable-background-networking", "--remote-debugging-pipe",
              f"--user-data-dir={profile}"],
             stdin=subprocess.PIPE, stdout=subprocess.PIPE)
-        self.sent, self.unread, self.session = 0, b"", {}
+        self.sent, self.unread, self.session, self.text_size = 0, b"", {}, None
         tab = self.call("Target.createTarget", url="about:blank")
         self.session = self.call("Target.attachToTarget", flatten=True, **tab)
         self.call("Emulation.setEmulatedMedia",
@@ -130,7 +131,9 @@ class Browser:
         self.call("Input.dispatchKeyEvent", type="rawKeyDown", key="Escape", windowsVirtualKeyCode=27)
 
     def set_screen(self, text_size, width, height):
-        self.call("Page.setFontSizes", fontSizes={"standard": text_size})
+        if text_size != self.text_size:
+            self.call("Page.setFontSizes", fontSizes={"standard": text_size})
+            self.text_size = text_size
         self.call("Emulation.setDeviceMetricsOverride",
                   width=width, height=height, deviceScaleFactor=1, mobile=False)
         found = self.run("""() => {
@@ -152,7 +155,10 @@ def play(browser, address, party):
     """Goes through every part of a round and both sheets, and names each as it's reached."""
     browser.call("Page.navigate", url=f"{address}/?party={party}")
     browser.wait_for(".spots")
-    yield "studying"
+    browser.click('[aria-label="Share this fridge"]')
+    browser.wait_for('[aria-label="Dismiss"]')
+    yield "studying, with a message"
+    browser.click('[aria-label="Dismiss"]')
     browser.click(".note .primary")
     yield "waiting"
     browser.wait_for(".moves")
