@@ -1,5 +1,5 @@
 import test_tabs { BrowserTab, css, wait }
-import ./playing { drawn, finish, open_scrambled, original, scrambled, swap, turn_around }
+import ./playing { drawn, finish, open_scrambled, original, scrambled, spot, swap, turn_around }
 
 with test_tabs
 
@@ -68,4 +68,17 @@ test "the groceries only wake up on camera, where the dancers get the spotlight"
   expect tab.count(css(".face")) == 12 and tab.texts(css(".plaque")) == ["Fridge cam"]
   expect tab.count(css(".featured")) == 2
   expect tab.count(css(".featured [data-kind=mustard], .featured [data-kind=cheese]")) == 2
+}
+
+fn tooltips(tab: BrowserTab) -> List<Text> { tab.texts(css("[role=tooltip]")) }
+
+test "a tooltip doesn't go on saying cheese once the mustard has taken its spot" {
+  tab = open_scrambled()
+  finish(tab)
+  tab.click("Fridge cam")
+  tab.hover(spot(2))
+  wait(1s)
+  expect tooltips(tab) == ["cheese"]
+  wait(10s)
+  expect drawn(tab) == scrambled and tooltips(tab).all(tip => tip == "mustard")
 }
