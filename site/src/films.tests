@@ -1,5 +1,8 @@
-import test_tabs { BrowserTab, css, wait }
-import ./playing { drawn, finish, open_scrambled, original, scrambled, spot, swap, turn_around }
+import test_tabs { BrowserTab, css, open_tab, role, wait }
+import ./groceries { Kind }
+import ./playing {
+  drawn_at, drawn, finish, open_scrambled, original, scrambled, spot, swap, turn_around,
+}
 
 with test_tabs
 
@@ -81,4 +84,55 @@ test "a tooltip doesn't go on saying cheese once the mustard has taken its spot"
   expect tooltips(tab) == ["cheese"]
   wait(10s)
   expect drawn(tab) == scrambled and tooltips(tab).all(tip => tip == "mustard")
+}
+
+// Any tooltip has to name what's drawn at this spot, all through the time.
+fn watch_the_tooltip(tab: BrowserTab, number: Int, time: Duration) {
+  for _ in 0..time.ms() / 200 {
+    name = Kind.from_name(drawn_at(tab, number).replace("*", ""))?.label
+    expect tooltips(tab).all(tip => tip == name)
+    wait(200ms)
+  }
+}
+
+test "all through a film, a tooltip names what's there, whenever the mouse or the focus came" {
+  set_time_limit(2m)
+  (film, frame_time) = each(("Fridge cam", 2400ms), ("Way back", 1200ms))
+  (tab, is_by_key) = (open_scrambled(), each(false, true))
+  finish(tab)
+
+  // The third spot and the rack trade things, and the counter is filled and emptied.
+  for number in [2, 11, 12] {
+    for delay in [0ms, 2 * frame_time - 100ms] {
+      for choice in ["Original", film] { tab.press_in(role(:tab, choice), "enter") }
+      wait(delay)
+      if is_by_key { tab.focus(spot(number)) } else { tab.hover(spot(number)) }
+      watch_the_tooltip(tab, number, 9s)
+      expect tab.is_focused(spot(number)) == is_by_key
+      if not is_by_key { tab.hover(css("h1")) }
+    }
+  }
+}
+
+// A screen reader or a voice can press a button with no key or pointer, which would hide a tooltip.
+test "a tooltip doesn't outlast its grocery when a button changes the picture" {
+  button = each("Close the door", "Yours", "Friday, 0 of 3 stars")
+  tab = open_tab(playing.monday)
+  if button == "Yours" { playing.leave_untouched(tab) }
+  tab.hover(spot(2))
+  wait(1s)
+  expect tooltips(tab) == ["cheese"]
+  tab.fire_event(button, "click")
+  wait(1s)
+  watch_the_tooltip(tab, 2, 5s)
+}
+
+test "a film leaves a tooltip alone while it's still true" {
+  tab = open_scrambled()
+  finish(tab)
+  tab.click("Way back")
+  (target, tip) = each((spot(3), "jam"), (css("nav button:first-child"), "A quiet get-together"))
+  tab.hover(target)
+  wait(10s)
+  expect tooltips(tab) == [tip]
 }

@@ -18,7 +18,7 @@ pub fn drawn(tab: BrowserTab, spots: Int = 15) -> Text {
   List.filled_by(spots, spot => drawn_at(tab, spot)).join(" ")
 }
 
-fn drawn_at(tab: BrowserTab, spot: Int) -> Text {
+pub fn drawn_at(tab: BrowserTab, spot: Int) -> Text {
   piece = ".piece[data-spot='{spot}']"
   if tab.count(css(piece)) == 0 { return "-" }
   kind = tab.attribute(css("{piece} .grocery"), "data-kind") else panic("a grocery has no kind")
