@@ -19,7 +19,7 @@ It's HTML and SVG, written in Stet. Stet's pages are experimental, and this one 
 - Inside the picture, a drop anywhere under the fridge's shelves means the counter. A drop outside it, such as on the title or the note, is no move, even where the worktop is drawn on across the window.
 - Lopsided things, such as the milk, can also be turned around, which is one move. Undo gives a move back.
 - Identical things in each other's places are never a mistake. But every carry is a move, so swapping them can cost the third star.
-- On a keyboard, the arrows go from spot to spot, Enter picks up and puts down, T turns, Escape lets go and Ctrl+Z undoes. Before and after the tidying, the arrows name each grocery, as pointing at it does.
+- On a keyboard, the arrows go from spot to spot, Enter picks up and puts down, T turns, Escape lets go and Ctrl+Z undoes. Before and after the tidying, the arrows name each grocery, as pointing at it does. A name goes away if its spot changes, as in a film.
 - Once the counter is clear, press "That's how it was". An exact fridge earns two stars, or three within the stated number of moves plus any spare ones. Clearing half of the mess earns one.
 - You have one spare move for each pair of identical things that both stand, when the door reopens, on spots meant for something else. So it doesn't matter which of them goes where. The stated number is still the fewest possible, and nothing shows a spare move while you tidy. If one saves your third star, the results say so.
 - For one second after "How to play" or the notebook closes, a tap or click on "Close the door" or "That's how it was" does nothing, since it may have been meant for the sheet. The keyboard isn't held up, and nor is anything else.
@@ -134,6 +134,7 @@ Nor do they say that the browser keeps your record. If it can't be saved, the pa
 - From 320 pixels wide, the eight choices hold their words and don't overlap, and the notebook opens at its top with its buttons in view. On three phones on their sides, 844 by 390 among them, the largest fridge and its counter show without scrolling.
 - With the browser's text at up to 24 pixels, from 360 wide, every button fits across the window and holds its words, all through a round and in both sheets. A page test can't enlarge the text, so test/large_text.py checks the built site, with Python and Chromium.
 - In all four fridges, the keys reach every spot and every tooltip, before, during and after the tidying.
+- A tooltip names what's on its spot or goes away, all through both films, for the mouse and the keyboard.
 - Identical groceries are drawn alike, and different ones aren't, nor is a lopsided one once it has turned. That's judged by where a picture's parts are, and not by its colors.
 - The page itself: clicks, drags, which taken spot lights up, touch, keys, the two films, links, encores in one tab and in two, the notebook, a second tap as a sheet closes, saving, reloading at any point of a round, the questions before starting afresh or leaving a round, and the figures that it shows. Generated rounds are played on it by keyboard and by dragging, with reloads, and compared with a plain model from the scramble to what's saved.
 

@@ -12,6 +12,7 @@ import ./panel { Panel }
 import ./record
 import ./round
 import ./scene { Scene }
+import ./spots
 import ./week { Week }
 
 const config = site.Config { base: "./" }
@@ -45,6 +46,7 @@ view Page() {
     </main>
     <dialog.ConfirmDialog/>
     <toasts.ToastList/>
-    <tooltips.Tooltips/>
+    // These are the tooltips whose words can change while they're up.
+    <tooltips.Tooltips key={(spots.outdated_tooltips, game.record.next_encore())}/>
   </div>
 }

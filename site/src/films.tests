@@ -82,6 +82,9 @@ test "a tooltip doesn't go on saying cheese once the mustard has taken its spot"
   tab.hover(spot(2))
   wait(1s)
   expect tooltips(tab) == ["cheese"]
+
+  // A tooltip also stays up while the mouse is on it.
+  if each(false, true) { tab.hover(role(:tooltip)) }
   wait(10s)
   expect drawn(tab) == scrambled and tooltips(tab).all(tip => tip == "mustard")
 }

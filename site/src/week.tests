@@ -147,3 +147,13 @@ test "in any window, all eight choices and the corner's buttons hold their words
   tab.click("Encore, level 1")
   expect tonight(tab) == "Encore, level 1"
 }
+
+test "the Encore button's tooltip doesn't outlast a level that another tab has changed" {
+  (tab, other) = (open_tab(monday), open_tab("/?party=encore-1-places-5"))
+  tab.hover(css("nav .encore"))
+  wait(1s)
+  expect tab.texts(css("[role=tooltip]")) == ["Level 1, aimed at places"]
+  playing.restore(other)
+  expect playing.level(tab) == "Level 2"
+  expect tab.texts(css("[role=tooltip]")).all(tip => tip == "Level 2, aimed at places")
+}
