@@ -200,7 +200,6 @@ proof fn twins_have_one_outcome(review: Review, traded: Kitchen, a: Int, b: Int,
     other.mark(spot) == review.mark(spot)
   }
 
-  prove every spot: Int { other.mark(spot) == review.mark(spot) }
   prove every spot in 0..review.fridge.size() {
     other.is_in_good_company(spot) == review.is_in_good_company(spot)
   }
