@@ -15,6 +15,9 @@ import time
 # second column asks for a touch screen, on which buttons are bigger.
 PARTIES = [("monday-1", False), ("wednesday-1", True), ("encore-8-turns-1", True)]
 
+# The spots to tap, to put a fridge right but for one turn. An exact one has another button.
+WAYS_BACK = {"monday-1": [0, 12, 1, 0, 12, 1, 2, 12, 11, 2, 12, 11, 8]}
+
 # The text's size, and the window's width and height. The layout changes at widths that grow with
 # the text, so after the usual windows come the narrowest that get each of the wider layouts.
 SCREENS = [(size, 360, 740) for size in [16, 18, 20, 22, 24]] + [
@@ -181,7 +184,13 @@ def play(browser, address, party):
     while browser.run("() => !document.querySelector('.buttons button').disabled"):
         browser.click(".buttons button")
 
+    if party in WAYS_BACK:
+        for spot in WAYS_BACK[party]:
+            browser.click(f"#spot-{spot}")
+        browser.click(".turn")
+
     browser.click(".note .primary")
+    browser.wait_for(".detail .link" if party in WAYS_BACK else ".legend")
     for number in range(1, 5):
         browser.click(f"[role=tab]:nth-of-type({number})")
         yield f"on the results' tab {number}"
