@@ -16,7 +16,7 @@ It's HTML and SVG, written in Stet. Stet's pages are experimental, and this one 
 - Drag something onto a taken spot on a shelf or in the door, and what stood there steps down to the leftmost empty spot of the counter. Then yours goes in, from a shelf, the door or the counter. That's two ordinary moves, so Undo takes back one at a time. The spot lights up while you're over it, and afterward the note says where both things are.
 - If the counter is full, nothing can step down, even when yours comes from there. A taken spot then doesn't light up, a drop on it moves nothing, and the note says why.
 - Choosing a taken spot by a tap or the keyboard picks that thing up instead. A drop on a taken part of the counter finds the nearest empty part, and one on a thing's own spot is no move.
-- Inside the picture, a drop anywhere under the fridge's shelves means the counter. A drop outside it, such as on the title or the note, is no move, even where the worktop is drawn on across the window.
+- Inside the picture, a drop anywhere below the fridge's frame means the counter. A drop outside it, such as on the title or the note, is no move, even where the worktop is drawn on across the window.
 - Lopsided things, such as the milk, can also be turned around, which is one move. Undo gives a move back.
 - Identical things in each other's places are never a mistake. But every carry is a move, so swapping them can cost the third star.
 - On a keyboard, the arrows go from spot to spot, Enter picks up and puts down, T turns, Escape lets go and Ctrl+Z undoes. Before and after the tidying, the arrows name each grocery, as pointing at it does. A name goes away if its spot changes, as in a film.
@@ -26,7 +26,7 @@ It's HTML and SVG, written in Stet. Stet's pages are experimental, and this one 
 
 Afterward each thing is marked as exactly right, facing the wrong way, with its group or in the wrong company. It's with its group if its shelf, whichever that is, has at most one thing of another group. The door's racks are judged a shelf's worth at a time.
 
-Every party has dances that keep the groups whole, such as two sauces swapping or two shelves trading, and dances that break them, such as the ketchup moving in with the dairy. Either kind counts as caught when its items are back in their places, and the second also when you've *mended* the groups. That takes two things of each of its items, and of any twin: it's with its group, and its shelf holds the whole group, or more of it than any one shelf held when the door reopened. A turn is caught when the thing faces its old way, wherever it stands. Catching more than half of a kind counts as remembering it. It's a game's verdict, and not a clinical one.
+Every party has dances that keep the groups whole, such as two sauces swapping or two shelves trading, and dances that break them, such as the ketchup moving in with the dairy. Either kind counts as caught when its items are back in their places, and the second also when you've *mended* the groups. For that, each of its items, and any twin, has to be with its group, on a shelf that holds the whole group, or more of it than any one shelf held when the door reopened. A turn is caught when the thing faces its old way, wherever it stands. Catching more than half of a kind counts as remembering it. It's a game's verdict, and not a clinical one.
 
 A spot is *spoiled* if it held the right kind of thing when the door reopened, and doesn't at the end. It's *put right* if it didn't then, and does at the end. Facing doesn't matter to either. If you spoil at least as many spots as you put right, no dance that kept the groups counts as caught in that round's bar, its verdict or the notebook, though the fridge cam still shows that you undid it. Where that takes a catch away, the sentence under the verdict gives both numbers. Luck can still get past this: someone who keeps each group on its shelf, in a random order, is credited with places about one time in 40 on Monday, one in 18 on Tuesday, and under one in 200 on later nights. The worst for an encore is about one in five, measured over 20 deals of level 2 aimed at groups.
 
@@ -92,10 +92,10 @@ The kept round (`keeping`):
 
 The stars, marks and verdict (`attempt`, `recall`):
 
-- A fridge earns two stars or more just when every spot has the right kind of thing, facing the right way, and three just when that took no more than the stated moves plus the spare ones. There are spare moves just when some pair of twins are both out of place, and that each pair gives exactly one is only tested. Any other earns one just when it has at most half as many wrong spots as the scramble had. Putting more spots right, or taking fewer moves, never costs a star.
+- A fridge earns two stars or more just when every spot has the right kind of thing, facing the right way, and three just when that took no more than the stated moves plus the spare ones. Any other earns one just when it has at most half as many wrong spots as the scramble had. Putting more spots right, or taking fewer moves, never costs a star. Counting the spare moves is only tested.
 - The marks, which dances count as caught, the tallies and the verdict are as "How to play" says. Every spot has one mark, and all are exactly right just when the fridge earns two stars or more.
 - An exact fridge is always told that it remembers actual places. One that has each group together is always credited with groups. Places are never credited unless a dance that kept the groups was undone, and never in a round that spoiled as many spots as it put right, or more.
-- You're never told that you mended a dance if one of its things' groups was split when the door reopened, and no shelf has more of that group than the fullest had then.
+- You're never told that you mended a group that was split when the door reopened, unless some shelf now has more of it than any had then. A dance whose things are all back in their places counts as put right, whatever stands beside them.
 - Nothing that stands alone among strangers is said to be with its group, or to have been regrouped. One stranger never puts the rest of a shelf in the wrong company.
 - If two identical items end up in each other's places, the marks, tallies and verdict are the same, and so are the stars for the same number of moves. That the spare moves are enough to get there is only tested.
 
@@ -113,9 +113,10 @@ The record (`record`, `lately`, `round`):
 - The party really moves something, so leaving it untouched earns no stars, and an exact fridge has put a spot right.
 - The stated number is the fewest possible, even with the help of twins or the whole counter.
 - An untouched scramble catches nothing, on any bar or on the fridge cam.
-- Each dance that broke the groups leaves one of its things, or a twin, in the wrong company. An encore's dances can move most of a group to one shelf, so that none is, and such a deal is never used.
 
 Each deal ends with a quick count of the work that it left (`fewest`) and a marking of its untouched scramble, and is thrown again if either falls short. It's proved that these rules hold for any party that passes, and that a round never has another. That the dances are chosen well enough to pass is only tested.
+
+An encore's dances can move most of a group to one shelf, where it looks together. So a deal is also thrown again if a dance that broke the groups leaves none of its things, or their twins, in the wrong company.
 
 ### Where the proofs stop
 

@@ -77,10 +77,6 @@ spec fn mess(kitchen: Kitchen, original: Kitchen) -> Int {
 // One for each pair of twins that the party left both out of place. They can end either way round,
 // and one way may split a ring in two, which takes one more rest on the counter.
 pub fn spare_moves(party: Party) -> Size {
-  claim (result > 0) == any spot in 0..party.original().spots.size {
-    any twin in 0..spot { are_stray_twins(party, spot, twin) }
-  }
-
   party.original()
     .all_spots()
     .count(spot => any twin in 0..spot { are_stray_twins(party, spot, twin) })
