@@ -89,11 +89,14 @@ test "a tooltip doesn't go on saying cheese once the mustard has taken its spot"
   expect drawn(tab) == scrambled and tooltips(tab).all(tip => tip == "mustard")
 }
 
-// Any tooltip has to name what's drawn at this spot, all through the time.
-fn watch_the_tooltip(tab: BrowserTab, number: Int, time: Duration) {
+// Any tooltip has to name what's drawn at the spot that `target` finds, all through the time.
+fn watch_the_tooltip(tab: BrowserTab, target: Str, time: Duration) {
   for _ in 0..time.ms() / 200 {
-    name = Kind.from_name(drawn_at(tab, number).replace("*", ""))?.label
-    expect tooltips(tab).all(tip => tip == name)
+    for tip in tooltips(tab) {
+      number = tab.attribute(target, "id")?.strip_prefix("spot-")?.to_int() else panic("no spot")
+      expect tip == Kind.from_name(drawn_at(tab, number).replace("*", ""))?.label
+    }
+
     wait(200ms)
   }
 }
@@ -110,7 +113,7 @@ test "all through a film, a tooltip names what's there, whenever the mouse or th
       for choice in ["Original", film] { tab.press_in(role(:tab, choice), "enter") }
       wait(delay)
       if is_by_key { tab.focus(spot(number)) } else { tab.hover(spot(number)) }
-      watch_the_tooltip(tab, number, 9s)
+      watch_the_tooltip(tab, spot(number), 9s)
       expect tab.is_focused(spot(number)) == is_by_key
       if not is_by_key { tab.hover(css("h1")) }
     }
@@ -127,7 +130,9 @@ test "a tooltip doesn't outlast its grocery when a button changes the picture" {
   expect tooltips(tab) == ["cheese"]
   tab.fire_event(button, "click")
   wait(1s)
-  watch_the_tooltip(tab, 2, 5s)
+
+  // Friday's fridge has more spots, so another one comes under the mouse.
+  watch_the_tooltip(tab, css(".spot:hover"), 5s)
 }
 
 test "a film leaves a tooltip alone while it's still true" {
