@@ -15,22 +15,22 @@ It's HTML and SVG, written in Stet. Stet's pages are experimental, and this one 
 - Drag something to a spot, or tap it and then an empty one. The fridge is full, so things rest on the counter, which holds three. A swap takes three moves, and a ring of three takes four.
 - Drag something onto a taken spot on a shelf or in the door, and what stood there steps down to the leftmost empty spot of the counter. Then yours goes in, from a shelf, the door or the counter. That's two ordinary moves, so Undo takes back one at a time. The spot lights up while you're over it, and afterward the note says where both things are.
 - If the counter is full, nothing can step down, even when yours comes from there. A taken spot then doesn't light up, a drop on it moves nothing, and the note says why.
-- Choosing a taken spot by a tap or the keyboard picks that thing up instead. A drop on a taken part of the counter finds the nearest empty part, and one on a thing's own spot is no move.
-- Inside the picture, a drop anywhere below the fridge's frame means the counter. A drop outside it, such as on the title or the note, is no move, even where the worktop is drawn on across the window.
+- Choosing a taken spot by a tap or the keyboard picks that thing up instead. A drop on a taken part of the counter finds the nearest empty part, or the thing's own spot if it's on the counter already and that's nearer. A drop on a thing's own spot is no move.
+- Inside the picture, a drop anywhere below the fridge's frame means the counter. A drop outside it, such as on the title or the note, is no move, even where the worktop is drawn on across the window. Scrolling during a drag leaves the aim behind until the pointer moves.
 - Lopsided things, such as the milk, can also be turned around, which is one move. Undo gives a move back.
 - Identical things in each other's places are never a mistake. But every carry is a move, so swapping them can cost the third star.
 - On a keyboard, the arrows go from spot to spot, Enter picks up and puts down, T turns, Escape lets go and Ctrl+Z undoes. Before and after the tidying, the arrows name each grocery, as pointing at it does. A name goes away if its spot changes, as in a film.
 - Once the counter is clear, press "That's how it was". An exact fridge earns two stars, or three within the stated number of moves plus any spare ones. Clearing half of the mess earns one.
 - You have one spare move for each pair of identical things that both stand, when the door reopens, on spots meant for something else. So it doesn't matter which of them goes where. The stated number is still the fewest possible, and nothing shows a spare move while you tidy. If one saves your third star, the results say so.
-- For one second after "How to play" or the notebook closes, a tap or click on "Close the door" or "That's how it was" does nothing, since it may have been meant for the sheet. The keyboard isn't held up, and nor is anything else.
+- For one second after "How to play" or the notebook closes, a tap or click on "Close the door" or "That's how it was" does nothing, since it may have been meant for the sheet. The hold follows only those two sheets, covers only those two buttons, and never stops a key.
 
 Afterward each thing is marked as exactly right, facing the wrong way, with its group or in the wrong company. It's with its group if its shelf, whichever that is, has at most one thing of another group. The door's racks are judged a shelf's worth at a time.
 
-Every party has dances that keep the groups whole, such as two sauces swapping or two shelves trading, and dances that break them, such as the ketchup moving in with the dairy. Either kind counts as caught when its items are back in their places, and the second also when you've *mended* the groups. For that, each of its items, and any twin, has to be with its group, on a shelf that holds the whole group, or more of it than any one shelf held when the door reopened. A turn is caught when the thing faces its old way, wherever it stands. Catching more than half of a kind counts as remembering it. It's a game's verdict, and not a clinical one.
+Every party has dances that keep the groups whole, such as two sauces swapping or two shelves trading, and dances that break them, such as the ketchup moving in with the dairy. Either kind counts as caught when its items are back in their places, whatever stands beside them, and the second also when you've *mended* the groups. For that, each of its items, and any twin, has to be with its group, on a shelf that holds the whole group, or more of it than any one shelf held when the door reopened. A turn is caught when the thing faces its old way, wherever it stands, so turning every lopsided thing fills the bar for turns. Catching more than half of a kind counts as remembering it. It's a game's verdict, and not a clinical one.
 
-A spot is *spoiled* if it held the right kind of thing when the door reopened, and doesn't at the end. It's *put right* if it didn't then, and does at the end. Facing doesn't matter to either. If you spoil at least as many spots as you put right, no dance that kept the groups counts as caught in that round's bar, its verdict or the notebook, though the fridge cam still shows that you undid it. Where that takes a catch away, the sentence under the verdict gives both numbers. Luck can still get past this: someone who keeps each group on its shelf, in a random order, is credited with places about one time in 40 on Monday, one in 18 on Tuesday, and under one in 200 on later nights. The worst for an encore is about one in five, measured over 20 deals of level 2 aimed at groups.
+A spot is *spoiled* if it held the right kind of thing when the door reopened, and doesn't at the end. It's *put right* if it didn't then, and does at the end. Facing doesn't matter to either. If you spoil at least as many spots as you put right, no dance that kept the groups counts as caught in that round's bar, its verdict or the notebook, though the fridge cam still shows that you undid it. Where that takes a catch away, the sentence under the verdict gives both numbers. Luck can still get past this: someone who keeps each group on its shelf, in a random order, is credited with places about one time in 40 on Monday, one in 18 on Tuesday, and under one in 200 on later nights. The worst for an encore is about 18 in 100, measured over 1,000 deals of level 2 aimed at groups.
 
-Stars and tallies are kept in the browser as they were judged at the time, and a party that you've played before isn't counted again. Once you've made a move, the page asks before you choose another night or an encore, reload or leave.
+Stars and tallies are kept in the browser as they were judged at the time, and a party that you've played before isn't counted again. Two tabs that finish at the same moment can lose one round from the record. Once you've made a move, the page asks before you choose another night or an encore, reload or leave.
 
 An unfinished round survives a reload of its tab, whether or not it came from a link.
 
