@@ -1,5 +1,5 @@
 import test_tabs { BrowserTab, css, open_tab, role, wait }
-import ./playing { drawn, finish, monday, original, scrambled, sit_out_the_party }
+import ./page_helpers { drawn, finish, monday, original, scrambled, sit_out_the_party }
 
 with test_tabs
 

@@ -1,5 +1,5 @@
-import ./examples { attempt_with, example_party }
 import ./party { Dance }
+import ./rule_helpers { attempt_with, example_party }
 
 fn stars(attempt: Attempt) -> Int { stars_for(example_party(), attempt.kitchen, attempt.moves()) }
 

@@ -1,7 +1,8 @@
 import test_tabs { BrowserTab, css, open_blank_tab, open_tab, role, wait }
-import ./playing {
-  Recent, billing, choose_encore, close_sheet, drawn, finish, level, monday, open_scrambled,
-  open_with_record, read_lately, restore, restore_monday, sit_out_the_party, swap_by_key,
+import ./page_helpers {
+  Recent, billing, carry, choose_encore, close_sheet, drawn, finish, leave_untouched, level, monday,
+  move_count, open_scrambled, open_with_record, read_lately, restore, restore_monday,
+  sit_out_the_party, swap_by_key,
 }
 
 with test_tabs
@@ -128,7 +129,7 @@ test "keys don't reach the fridge while the rules are open" {
   tab.click("How to play")
   tab.press("ctrl+z")
   tab.click("Back to the fridge")
-  expect playing.move_count(tab) == "7 moves" and tab.count(css("dialog")) == 0
+  expect move_count(tab) == "7 moves" and tab.count(css("dialog")) == 0
 }
 
 test "the rules say what swapping identical things can cost" {
@@ -166,7 +167,7 @@ test "on a small phone, a full notebook and the rules open at the top, with thei
   tab = open_tab("/")
   for number in 1..=10 {
     tab.visit("/?party=encore-8-groups-{number}")
-    playing.leave_untouched(tab)
+    leave_untouched(tab)
   }
 
   for (width, height) in [(320, 568), (844, 390)] {
@@ -263,10 +264,10 @@ test "however a sheet closes, for a second only a key can do what can't be taken
 test "nothing else is held up when a sheet closes" {
   tab = open_scrambled()
   glance_at(tab, "How to play", :button)
-  playing.carry(tab, 0, 12)
-  expect playing.move_count(tab) == "1 move"
+  carry(tab, 0, 12)
+  expect move_count(tab) == "1 move"
   tab.click("Undo")
-  expect playing.move_count(tab) == "0 moves"
+  expect move_count(tab) == "0 moves"
   tab.click("Friday, 0 of 3 stars")
   expect billing(tab) == "Friday · Disco on ice"
 }

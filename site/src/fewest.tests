@@ -1,5 +1,5 @@
-import ./examples { example_party }
 import ./party { Dance, Step }
+import ./rule_helpers { example_party }
 
 // The example's fridge starts with the milk, two yogurts, the jam, the honey and the olives.
 fn party_of(dances: [(Step, List<Int>)]) -> Party {

@@ -1,7 +1,8 @@
 import test_tabs { BrowserTab, css, open_tab, role, wait }
 import ./groceries { Kind }
-import ./playing {
-  drawn_at, drawn, finish, open_scrambled, original, scrambled, spot, swap, turn_around,
+import ./page_helpers {
+  drawn, drawn_at, finish, leave_untouched, monday, open_scrambled, original, scrambled, spot, swap,
+  turn_around,
 }
 
 with test_tabs
@@ -123,8 +124,8 @@ test "all through a film, a tooltip names what's there, whenever the mouse or th
 // A screen reader or a voice can press a button with no key or pointer, which would hide a tooltip.
 test "a tooltip doesn't outlast its grocery when a button changes the picture" {
   button = each("Close the door", "Yours", "Friday, 0 of 3 stars")
-  tab = open_tab(playing.monday)
-  if button == "Yours" { playing.leave_untouched(tab) }
+  tab = open_tab(monday)
+  if button == "Yours" { leave_untouched(tab) }
   tab.hover(spot(2))
   wait(1s)
   expect tooltips(tab) == ["cheese"]

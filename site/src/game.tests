@@ -1,7 +1,7 @@
 import json
 import test_tabs { BrowserTab, css }
 import ./nights { Night }
-import ./playing { drawn, move_count, open_scrambled, original, scrambled, spot }
+import ./page_helpers { carry, drawn, move_count, open_scrambled, original, scrambled, spot }
 
 with test_tabs
 
@@ -103,12 +103,12 @@ fn play(steps: [Step]) -> Int {
   }
 
   while model.gap() < 12 {
-    playing.finish(tab)
+    page_helpers.finish(tab)
     expect tab.is_visible("Put it all back") and tab.stored(:local, "fridge-party") is none
     model.mend(tab)
   }
 
-  playing.finish(tab)
+  page_helpers.finish(tab)
   (wrong, moves) = (model.wrong_spots().size, model.past.size)
   earned = if wrong > 2 { 0 } else if wrong > 0 { 1 } else if moves > 7 { 2 } else { 3 }
   expect tab.name_of(css(".score .stars")) == "{earned} of 3 stars"

@@ -1,5 +1,5 @@
 import test_tabs { css, open_tab, wait }
-import ./playing {
+import ./page_helpers {
   carry, drawn, monday, move_count, open_scrambled, original, scrambled, spot, swap, turn_around,
 }
 

@@ -1,6 +1,6 @@
 import sim { always }
 import test_tabs { BrowserTab, css, open_blank_tab, open_tab, wait }
-import ./playing {
+import ./page_helpers {
   carry_by_key, drawn, finish, monday, move_count, open_scrambled, original, scrambled,
   sit_out_the_party, spot, swap_by_key,
 }

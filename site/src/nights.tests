@@ -1,5 +1,6 @@
 import ./groceries { Group, Kind }
 import ./kitchen { Kitchen }
+import ./rule_helpers { kinds_in }
 
 expect Night.all.map(night => Ticket { occasion: :night(night), seed: 1 }.party().par())
   == [7, 8, 11, 12, 15, 17, 21]
@@ -136,8 +137,6 @@ test "every change can be seen, and nothing is moved by two dances" (ticket: Tic
 }
 
 fn is_turn(act: party.Act) -> Bool { act.dance.step == :pirouette }
-
-fn kinds_in(kitchen: Kitchen) -> List<Kind?> { kitchen.spots.map(held => held?.kind) }
 
 // A plain search, which knows nothing of dances. It gives up on a branch only when there are more
 // spots to fill than carries left, and it treats the counter's free spots as all alike.

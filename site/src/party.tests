@@ -1,15 +1,10 @@
-import ./groceries { Item, Kind }
-
-fn kitchen_of(kinds: [Kind]) -> Kitchen {
-  Kitchen(List.filled_by(kinds.size, id => Item { id, kind: kinds[id] }))
-}
-
-fn kinds_in(kitchen: Kitchen) -> List<Kind> { kitchen.spots.filter_map(held => held?.kind) }
+import ./groceries { Item }
+import ./rule_helpers { kinds_in, kitchen_of }
 
 test "three that change places can be put back in four moves" {
   var party = Party(kitchen_of([:jam, :honey, :olives, :milk]))
   party.dance(Dance { step: :waltz, spots: [0, 1, 2] })
-  expect kinds_in(party.scrambled()) == [:honey, :olives, :jam, :milk]
+  expect kinds_in(party.scrambled()) == [:honey, :olives, :jam, :milk, none, none, none]
   expect party.way_back() == [:carry(2, 4), :carry(1, 2), :carry(0, 1), :carry(4, 0)]
   expect party.par() == 4
 }

@@ -1,6 +1,6 @@
 // The encore, as it's played on the page.
 import test_tabs { BrowserTab, css, open_tab }
-import ./playing {
+import ./page_helpers {
   billing, carry_by_key, choose_encore, close_sheet, drawn, finish, leave_untouched, level, monday,
   move_count, open_scrambled, open_with_record, read_lately, restore, sit_out_the_party, spot,
   swap_by_key, ticket_in,

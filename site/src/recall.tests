@@ -1,7 +1,6 @@
-import ./examples { attempt_with, example_party }
 import ./groceries { Kind }
-import ./kitchen { Move }
 import ./nights { Ticket }
+import ./rule_helpers { after_swaps, attempt_with, example_party, swap_moves }
 
 fn review_of(swaps: [(Int, Int)], turns: [Int] = []) -> Review {
   Review {
@@ -65,7 +64,7 @@ test "of the 66 swaps on a Monday's fridge, only the one that mends the groups i
   party = Ticket { occasion: :night(:monday), seed: 1 }.party()
   for b in 0..12 {
     for a in 0..b {
-      answer = party.scrambled().through([:carry(a, 12), :carry(b, a), :carry(12, b)])[3]
+      answer = after_swaps(party.scrambled(), [(a, b)])
       caught = Review { fridge: :compact, party, answer }.recall().groups.caught
       expect caught == Int((a, b) == (2, 11))  // The mustard and the cheese.
     }
@@ -75,11 +74,11 @@ test "of the 66 swaps on a Monday's fridge, only the one that mends the groups i
 test "a dancer's twin has to be with its group too" {
   var party = Party(example_party().original())
   party.dance(Dance { step: :hop, spots: [1, 3] })
-  mended = party.scrambled().through([:carry(1, 12), :carry(3, 1), :carry(4, 3), :carry(12, 4)])[4]
+  mended = after_swaps(party.scrambled(), [(1, 3), (3, 4)])
   expect outcomes(Review { fridge: :compact, party, answer: mended }) == [:regrouped]
 
   // The yogurt that didn't dance trades places with the apple.
-  answer = mended.through([:carry(2, 12), :carry(7, 2), :carry(12, 7)])[3]
+  answer = after_swaps(mended, [(2, 7)])
   expect outcomes(Review { fridge: :compact, party, answer }) == [:missed]
 }
 
@@ -106,8 +105,7 @@ test "when one of two milks has turned, it's how they look that counts, and not 
   expect outcomes(Review { fridge: :compact, party, answer: party.scrambled() }) == [:missed]
 
   // She swaps the milks, and then turns them until the shelf looks as it did.
-  swap: List<Move> = [:carry(0, 12), :carry(1, 0), :carry(12, 1)]
-  moves = swap + [:turn(if is_second_turned { 0 } else { 1 })]
+  moves = swap_moves(0, 1) + [:turn(if is_second_turned { 0 } else { 1 })]
   review = Review { fridge: :compact, party, answer: party.scrambled().through(moves)[4] }
   expect review.count(:exact) == 12 and outcomes(review) == [:undone]
 }
@@ -134,17 +132,13 @@ test "an encore whose first throw gave itself away is thrown again" {
 
 test "with no more spots put right than spoiled, no catch of places counts, and the others do" {
   party = Ticket { occasion: :night(:wednesday), seed: 1 }.party()
-  var answer = copy party.original()
   danced = party.acts.flat_map(act => act.dance.spots)
   bystanders = Fridge.wide.all_spots().filter(spot => not danced.has(spot))
 
   // The party moved seven things. She undoes it all, and sends some others round in a ring.
   (spoiled, caught) = each((6, 2), (7, 0), (8, 0))
   ring = bystanders[..spoiled].sorted_by(spot => spot % 4)
-  for spot in ring[1..] {
-    answer = answer.through([:carry(ring[0], 16), :carry(spot, ring[0]), :carry(16, spot)])[3]
-  }
-
+  answer = after_swaps(party.original(), ring[1..].map(spot => (ring[0], spot)))
   review = Review { fridge: :wide, party, answer }
   expect (review.spoiled(), review.put_right()) == (spoiled, 7)
   expect review.recall().places == Tally { caught, total: 2 }

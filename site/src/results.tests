@@ -1,7 +1,7 @@
 import test_tabs { BrowserTab, css }
-import ./playing {
-  carry, drawn, finish, open_scrambled, move_by_key, carry_by_key, ticket_in, original,
-  restore_monday, scrambled, spot, swap, swap_by_key, turn_around,
+import ./page_helpers {
+  carry, carry_by_key, drawn, finish, move_by_key, open_scrambled, original, restore_monday,
+  scrambled, spot, swap, swap_by_key, ticket_in, turn_around,
 }
 
 with test_tabs

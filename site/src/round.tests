@@ -3,7 +3,7 @@ import ./encores { Aim, Encore }
 import ./nights { Night, Occasion }
 import ./recall { Recall, Tally }
 
-// This is the party that playing.tests writes out.
+// This is the party that page_helpers.tests writes out.
 const monday = Ticket { occasion: :night(:monday), seed: 1 }
 
 fn reopened(ticket: Ticket = monday) -> Round {

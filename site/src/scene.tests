@@ -1,8 +1,9 @@
 import test_tabs { BoundingBox, BrowserTab, css, open_blank_tab, open_tab, wait }
 import ./groceries { Kind }
 import ./nights { Night, Ticket }
-import ./playing {
-  carry, carry_by_key, finish, monday, open_scrambled, sit_out_the_party, spot, turn_around,
+import ./page_helpers {
+  carry, carry_by_key, finish, monday, move_count, open_scrambled, sit_out_the_party, spot,
+  turn_around,
 }
 
 with test_tabs
@@ -106,7 +107,7 @@ test "in any window, every grocery is drawn inside its spot, facing either way a
   }
 
   expect_inside_their_spots(tab, lopsided)
-  expect playing.move_count(tab) == "{2 * fridge.size + lopsided.size} moves"
+  expect move_count(tab) == "{2 * fridge.size + lopsided.size} moves"
 }
 
 test "in any window, the Turn button leaves the middle of every spot to be tapped" {

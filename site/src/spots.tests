@@ -1,5 +1,5 @@
 import test_tabs { BrowserTab, css, open_blank_tab }
-import ./playing {
+import ./page_helpers {
   carry, drawn, finish, monday, move_count, open_scrambled, original, scrambled, sit_out_the_party,
   spot, turn_around,
 }

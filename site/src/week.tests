@@ -1,6 +1,7 @@
 import test_tabs { BrowserTab, css, open_blank_tab, open_tab, wait }
-import ./playing {
-  carry, drawn, finish, monday, move_count, open_scrambled, restore_monday, sit_out_the_party, spot,
+import ./page_helpers {
+  carry, drawn, finish, level, monday, move_count, open_scrambled, restore, restore_monday,
+  sit_out_the_party, spot,
 }
 
 with test_tabs
@@ -153,7 +154,7 @@ test "the Encore button's tooltip doesn't outlast a level that another tab has c
   tab.hover(css("nav .encore"))
   wait(1s)
   expect tab.texts(css("[role=tooltip]")) == ["Level 1, aimed at places"]
-  playing.restore(other)
-  expect playing.level(tab) == "Level 2"
+  restore(other)
+  expect level(tab) == "Level 2"
   expect tab.texts(css("[role=tooltip]")).all(tip => tip == "Level 2, aimed at places")
 }

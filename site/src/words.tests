@@ -1,5 +1,5 @@
-import ./examples { example_party }
 import ./party { Step }
+import ./rule_helpers { example_party }
 
 fn story(step: Step, spots: List<Int>) -> Text {
   dance_story(Dance { step, spots }, example_party().original())

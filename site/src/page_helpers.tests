@@ -1,4 +1,4 @@
-// What the page tests share.
+// Helpers for the tests that open the page. There are no tests here.
 import json
 import test_tabs { BrowserTab, css, open_blank_tab, open_tab, wait }
 import ./kitchen { Move }
