@@ -1,7 +1,7 @@
-import test_tabs { BrowserTab, css, open_blank_tab, open_tab, role, wait }
+import test_tabs { BrowserTab, css, open_tab, role, wait }
 import ./page_helpers {
   Recent, billing, carry, choose_encore, close_sheet, drawn, finish, leave_untouched, level, monday,
-  move_count, open_scrambled, open_with_record, read_lately, restore, restore_monday,
+  move_count, open_on_phone, open_scrambled, open_with_record, play_perfectly, read_lately, restore,
   sit_out_the_party, swap_by_key,
 }
 
@@ -9,7 +9,7 @@ with test_tabs
 
 test "the notebook adds up every round, until it's started afresh" {
   tab = open_scrambled()
-  restore_monday(tab)
+  restore(tab, input: :mouse)
   finish(tab)
   tab.click("Wednesday, 0 of 3 stars")
   sit_out_the_party(tab)
@@ -51,7 +51,7 @@ test "Lately sums her last ten parties, and a miss drops out of it with the elev
   finish(tab)
   for number in 2..=10 {
     tab.visit("/?party=monday-{number}")
-    restore(tab)
+    play_perfectly(tab)
   }
 
   perfect: Text = "Monday, 3 of 3 stars"
@@ -62,7 +62,7 @@ test "Lately sums her last ten parties, and a miss drops out of it with the elev
   }
 
   tab.visit("/?party=monday-11")
-  restore(tab)
+  play_perfectly(tab)
   expect read_lately(tab) == Recent {
     parties: List.filled(10, perfect),
     bars: ["10 of 10", "10 of 10", "10 of 10"],
@@ -72,16 +72,16 @@ test "Lately sums her last ten parties, and a miss drops out of it with the elev
   expect all_time(tab)[1..] == ["11 of 11", "11 of 11", "10 of 11"]
 }
 
-// The page saved this, before it had encores.
-const old_record = `{"best":{"monday":3},"recall":{"places":{"caught":1,"total":1},"groups":{"caught":1,"total":1},"facings":{"caught":1,"total":1}},"played":["monday-1"]}`
+// The page saved this very text.
+const record_before_encores = `{"best":{"monday":3},"recall":{"places":{"caught":1,"total":1},"groups":{"caught":1,"total":1},"facings":{"caught":1,"total":1}},"played":["monday-1"]}`
 
 test "an old record opens whole at level 1, and starting afresh resets her level and Lately" {
-  tab = open_with_record(old_record)
+  tab = open_with_record(record_before_encores)
   expect billing(tab) == "Tuesday · Strictly ballroom"
   for has_repeated in [false, true] {
     if has_repeated {
       tab.visit(monday)
-      restore(tab)
+      play_perfectly(tab)
     }
 
     expect tab.is_visible("Monday, 3 of 3 stars") and level(tab) == "Level 1"
@@ -96,7 +96,7 @@ test "an old record opens whole at level 1, and starting afresh resets her level
 
   choose_encore(tab)
   expect billing(tab) == "Encore · Level 1, aimed at places"
-  restore(tab)
+  play_perfectly(tab)
   expect all_time(tab)[1..] == ["3 of 3", "2 of 2", "2 of 2"]
   expect read_lately(tab).bars == ["2 of 2", "1 of 1", "1 of 1"]
   for (answer, after) in [("Cancel", "Level 2"), ("Forget them", "Level 1")] {
@@ -125,7 +125,7 @@ test "a shared link gives a friend the same fridge and the same party" {
 
 test "keys don't reach the fridge while the rules are open" {
   tab = open_scrambled()
-  restore_monday(tab)
+  restore(tab, input: :mouse)
   tab.click("How to play")
   tab.press("ctrl+z")
   tab.click("Back to the fridge")
@@ -195,10 +195,7 @@ test "on a phone, a second tap on the way out of the rules doesn't go through to
     (390, 844, "That's how it was", "Put it all back", "They got away with it"),
     (360, 740, "Close the door", "Take a good look", "You hear nothing suspicious"),
   )
-  tab = open_blank_tab()
-  tab.add_touch_screen()
-  tab.resize(width, height)
-  tab.visit(monday)
+  tab = open_on_phone(width, height)
   if button == "That's how it was" { sit_out_the_party(tab) }
   tab.tap("How to play")
   wait(1s)

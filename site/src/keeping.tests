@@ -1,17 +1,11 @@
 import sim { always }
-import test_tabs { BrowserTab, css, open_blank_tab, open_tab, wait }
+import test_tabs { BrowserTab, css, open_tab, wait }
 import ./page_helpers {
-  carry_by_key, drawn, finish, monday, move_count, open_scrambled, original, scrambled,
-  sit_out_the_party, spot, swap_by_key,
+  carry_by_key, drawn, finish, monday, move_count, open_scrambled, open_with_record, original,
+  repeat_notice, restore, scrambled, sit_out_the_party, spot, swap_by_key,
 }
 
 with test_tabs
-
-fn restore_by_key(tab: BrowserTab) {
-  swap_by_key(tab, 0, 1)
-  swap_by_key(tab, 2, 11)
-  tab.press_in(spot(8), "t")
-}
 
 // The same party, as a friend who's sent its link finds it once the door has reopened.
 fn open_for_a_friend(tab: BrowserTab) -> BrowserTab {
@@ -34,7 +28,7 @@ test "a half-tidied fridge survives a reload, with nothing in hand and Undo back
 
   for _ in 0..2 { tab.click("Undo") }
   expect drawn(tab) == scrambled and move_count(tab) == "0 moves"
-  restore_by_key(tab)
+  restore(tab)
   finish(tab)
   expect tab.name_of(css(".score .stars")) == "3 of 3 stars"
 }
@@ -79,25 +73,23 @@ test "wherever a round came from, and whenever it's reloaded, it goes on with th
   expect drawn(tab) == drawn(friend) and move_count(tab) == "0 moves"
 }
 
-// The tab has three stars from an earlier Monday, and has made one move in this one.
-fn open_with_a_record() -> BrowserTab {
-  tab = open_blank_tab()
-  tab.store(:local, "fridge-party", old_record)
-  tab.visit(monday)
+// It hasn't counted the Monday that these tests open, so counting that by mistake would change it.
+const record_of_another_monday =
+  `{"best":{"monday":3},"recall":{"places":{"caught":1,"total":1}},"played":["monday-7"]}`
+
+fn open_after_one_move() -> BrowserTab {
+  tab = open_with_record(record_of_another_monday, address: monday)
   sit_out_the_party(tab)
   carry_by_key(tab, 0, 12)
   tab
 }
-
-const old_record =
-  `{"best":{"monday":3},"recall":{"places":{"caught":1,"total":1}},"played":["monday-7"]}`
 
 fn is_studying(tab: BrowserTab, night: Str) -> Bool {
   tab.is_visible("Take a good look") and tab.texts(css(".night"))[0].starts_with(night)
 }
 
 test "a link to another party replaces the kept round, and leaves the record alone" {
-  tab = open_with_a_record()
+  tab = open_after_one_move()
   tab.visit("/?party=friday-2")
   friday = drawn(tab, spots: 23)
   expect is_studying(tab, "Friday") and friday == drawn(open_tab("/?party=friday-2"), spots: 23)
@@ -105,17 +97,17 @@ test "a link to another party replaces the kept round, and leaves the record alo
   expect drawn(tab, spots: 23) == friday
   tab.visit(monday)
   expect is_studying(tab, "Monday") and drawn(tab) == original
-  expect tab.stored(:local, "fridge-party") == old_record
+  expect tab.stored(:local, "fridge-party") == record_of_another_monday
 }
 
 test "opening the same link again, or the page with no link, goes on with the round" {
-  tab = open_with_a_record()
+  tab = open_after_one_move()
   tab.visit(each(monday, "/"))
   expect move_count(tab) == "1 move" and drawn(tab).ends_with("butter - -")
 }
 
 test "if what was kept is damaged, the page starts as a new visit would" {
-  tab = open_with_a_record()
+  tab = open_after_one_move()
   tab.store(
     :session,
     key,
@@ -125,7 +117,8 @@ test "if what was kept is damaged, the page starts as a new visit would" {
   expect is_studying(tab, "Monday") and drawn(tab) == original
   tab.store(:session, key, "\{")
   tab.visit("/")
-  expect is_studying(tab, "Tuesday") and tab.stored(:local, "fridge-party") == old_record
+  expect is_studying(tab, "Tuesday")
+    and tab.stored(:local, "fridge-party") == record_of_another_monday
 }
 
 test "one flaw in what was kept drops all of it" {
@@ -154,21 +147,20 @@ test "one flaw in what was kept drops all of it" {
 test "a finished round isn't kept, and isn't counted again" {
   set_time_limit(2m)
   tab = open_scrambled()
-  restore_by_key(tab)
+  restore(tab)
   swap_by_key(tab, 6, 7)
   tab.reload()
   finish(tab)
   expect tab.name_of(css(".score .stars")) == "2 of 3 stars" and tab.is_visible("12 of 12")
-  notice = "You've played this very fridge before, so it isn't added to your record."
-  expect tab.is_visible("You remember actual places") and not tab.is_visible(notice)
+  expect tab.is_visible("You remember actual places") and not tab.is_visible(repeat_notice)
   expect tab.stored(:session, key) is none
 
   tab.reload()
   expect is_studying(tab, "Monday") and drawn(tab) == original
   sit_out_the_party(tab)
-  restore_by_key(tab)
+  restore(tab)
   finish(tab)
-  expect tab.is_visible(notice)
+  expect tab.is_visible(repeat_notice)
   tab.click("Your memory so far")
   expect tab.is_visible("You've tidied up after 1 party, and have 2 of the week's 21 stars.")
 }

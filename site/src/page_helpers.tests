@@ -3,6 +3,7 @@ import json
 import test_tabs { BrowserTab, css, open_blank_tab, open_tab, wait }
 import ./kitchen { Move }
 import ./nights { Ticket }
+import ./rule_helpers { swap_moves }
 
 // Most of the tests play this party. A star marks something that's turned around.
 pub const monday = "/?party=monday-1"
@@ -12,6 +13,8 @@ pub const original =
 
 pub const scrambled =
   "butter milk mustard jam beets pickles melon melon carrot ketchup soy cheese - - -"
+
+pub const repeat_notice = "You've played this very fridge before, so it isn't added to your record."
 
 // What's drawn at each spot, with a dash for one that's empty.
 pub fn drawn(tab: BrowserTab, spots: Int = 15) -> Text {
@@ -36,70 +39,18 @@ pub fn open_scrambled(address: Str = monday) -> BrowserTab {
   tab
 }
 
-pub fn spot(number: Int) -> Text { css("#spot-{number}") }
-
-pub fn carry(tab: BrowserTab, from: Int, to: Int) {
-  tab.click(spot(from))
-  tab.click(spot(to))
-}
-
-// This takes three moves, and is for a fridge of twelve.
-pub fn swap(tab: BrowserTab, a: Int, b: Int) {
-  carry(tab, a, 12)
-  carry(tab, b, a)
-  carry(tab, 12, b)
-}
-
-pub fn carry_by_key(tab: BrowserTab, from: Int, to: Int) {
-  tab.press_in(spot(from), "enter")
-  tab.press_in(spot(to), "enter")
-}
-
-pub fn swap_by_key(tab: BrowserTab, a: Int, b: Int) {
-  for (from, to) in [(a, 12), (b, a), (12, b)] { carry_by_key(tab, from, to) }
-}
-
-pub fn turn_around(tab: BrowserTab, number: Int) {
-  tab.click(spot(number))
-  tab.click("Turn")
-}
-
-pub fn move_count(tab: BrowserTab) -> Text { tab.texts(css(".moves b"))[0] }
-
-pub fn finish(tab: BrowserTab) { tab.click("That's how it was") }
-
-pub fn restore_monday(tab: BrowserTab) {
-  swap(tab, 0, 1)
-  swap(tab, 2, 11)
-  turn_around(tab, 8)
-}
-
-// The party that the tab has dealt, until its round ends.
-pub fn ticket_in(tab: BrowserTab) -> Ticket {
-  kept = json.parse(tab.stored(:session, "fridge-party-round") else panic("no round is kept"))
-  Ticket.parse(kept.at("party").text()) else panic("the kept round names no party")
-}
-
-pub fn move_by_key(tab: BrowserTab, move: Move) {
-  match move {
-    :carry(from, to) => carry_by_key(tab, from, to)
-    :turn(number) => tab.press_in(spot(number), "t")
-  }
-}
-
-// Plays a whole round in the stated number of moves, and then turns the milk this many times.
-pub fn restore(tab: BrowserTab, milk_turns: Int = 0) {
-  party = ticket_in(tab).party()
-  milk = party.original().spots.find_where(held => held?.kind == :milk) else panic("there's milk")
-  sit_out_the_party(tab)
-  for move in party.way_back() { move_by_key(tab, move) }
-  for _ in 0..milk_turns { move_by_key(tab, :turn(milk)) }
-  finish(tab)
-}
-
-pub fn leave_untouched(tab: BrowserTab) {
-  sit_out_the_party(tab)
-  finish(tab)
+// With no touch screen, it's a window of the same size that has a mouse.
+pub fn open_on_phone(
+  width: Int,
+  height: Int,
+  address: Str = monday,
+  has_touch: Bool = true,
+) -> BrowserTab {
+  tab = open_blank_tab()
+  if has_touch { tab.add_touch_screen() }
+  tab.resize(width, height)
+  tab.visit(address)
+  tab
 }
 
 pub fn open_with_record(record: Str, address: Str = "/") -> BrowserTab {
@@ -107,6 +58,67 @@ pub fn open_with_record(record: Str, address: Str = "/") -> BrowserTab {
   tab.store(:local, "fridge-party", record)
   tab.visit(address)
   tab
+}
+
+pub fn spot(number: Int) -> Text { css("#spot-{number}") }
+
+pub fn carry(tab: BrowserTab, from: Int, to: Int) {
+  tab.click(spot(from))
+  tab.click(spot(to))
+}
+
+pub fn carry_by_key(tab: BrowserTab, from: Int, to: Int) {
+  tab.press_in(spot(from), "enter")
+  tab.press_in(spot(to), "enter")
+}
+
+pub fn turn_around(tab: BrowserTab, number: Int) {
+  tab.click(spot(number))
+  tab.click("Turn")
+}
+
+// The keyboard needs no Chromium, and so is much quicker.
+pub type Input = keyboard | mouse
+
+pub fn make_moves(tab: BrowserTab, moves: [Move], input: Input = :keyboard) {
+  for move in moves {
+    match (input, move) {
+      (:keyboard, :carry(from, to)) => carry_by_key(tab, from, to)
+      (:keyboard, :turn(number)) => tab.press_in(spot(number), "t")
+      (:mouse, :carry(from, to)) => carry(tab, from, to)
+      (:mouse, :turn(number)) => turn_around(tab, number)
+    }
+  }
+}
+
+// These take three moves, and are for a fridge of twelve.
+pub fn swap(tab: BrowserTab, a: Int, b: Int) { make_moves(tab, swap_moves(a, b), input: :mouse) }
+pub fn swap_by_key(tab: BrowserTab, a: Int, b: Int) { make_moves(tab, swap_moves(a, b)) }
+
+pub fn move_count(tab: BrowserTab) -> Text { tab.texts(css(".moves b"))[0] }
+
+pub fn finish(tab: BrowserTab) { tab.click("That's how it was") }
+
+// The party that the tab has dealt, until its round ends.
+pub fn ticket_in(tab: BrowserTab) -> Ticket {
+  kept = json.parse(tab.stored(:session, "fridge-party-round") else panic("no round is kept"))
+  Ticket.parse(kept.at("party").text()) else panic("the kept round names no party")
+}
+
+// Puts an untouched scramble right, in the stated number of moves.
+pub fn restore(tab: BrowserTab, input: Input = :keyboard) {
+  make_moves(tab, ticket_in(tab).party().way_back(), input: input)
+}
+
+pub fn play_perfectly(tab: BrowserTab) {
+  sit_out_the_party(tab)
+  restore(tab)
+  finish(tab)
+}
+
+pub fn leave_untouched(tab: BrowserTab) {
+  sit_out_the_party(tab)
+  finish(tab)
 }
 
 pub fn choose_encore(tab: BrowserTab) { tab.click(css("nav .encore")) }

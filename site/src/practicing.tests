@@ -2,13 +2,11 @@
 import test_tabs { BrowserTab, css, open_tab }
 import ./page_helpers {
   billing, carry_by_key, choose_encore, close_sheet, drawn, finish, leave_untouched, level, monday,
-  move_count, open_scrambled, open_with_record, read_lately, restore, sit_out_the_party, spot,
-  swap_by_key, ticket_in,
+  move_count, open_scrambled, open_with_record, play_perfectly, read_lately, repeat_notice, restore,
+  sit_out_the_party, spot, swap_by_key, ticket_in,
 }
 
 with test_tabs
-
-const repeat_notice = "You've played this very fridge before, so it isn't added to your record."
 
 // The stars, the bars, and the sentence about her level.
 fn results(tab: BrowserTab) -> List<Text> {
@@ -26,7 +24,7 @@ test "her first encore takes her to level 2, and a new visit opens the next" {
   tab.click("Encore, level 1")
   expect billing(tab) == "Encore · Level 1, aimed at places" and tab.count(css(".grocery")) == 12
   expect tab.name_of(css("nav [aria-current=true]")) == "Encore, level 1"
-  restore(tab)
+  play_perfectly(tab)
   expect results(tab) == ["3 of 3 stars", "2 of 2", "1 of 1", "1 of 1", "You're now at level 2."]
   expect level(tab) == "Level 2" and tab.count(css("nav .earned")) == 0
   tab.click("Your memory so far")
@@ -44,7 +42,7 @@ test "a new visit goes back to the week once a night has been counted" {
   tab = open_tab("/?party=encore-1-places-1")
   leave_untouched(tab)
   tab.visit(monday)
-  restore(tab)
+  play_perfectly(tab)
   expect billing(open_tab("/")) == "Tuesday · Strictly ballroom"
 }
 
@@ -73,7 +71,7 @@ test "an encore aims at what she missed on a night" {
 
 test "a night on which nothing turns doesn't aim her at turns" {
   tab = open_tab("/?party=thursday-1")
-  restore(tab)
+  play_perfectly(tab)
   choose_encore(tab)
   expect billing(tab) == "Encore · Level 1, aimed at places"
 }
@@ -96,7 +94,12 @@ test "two stars or three take her up as far as level 8, and one leaves her where
   set_time_limit(2m)
   (start, milk_turns, stars, end) = each((3, 2, 2, 4), (3, 1, 1, 3), (8, 0, 3, 8))
   tab = open_encore_at(start)
-  restore(tab, milk_turns: milk_turns)
+  party = ticket_in(tab).party()
+  milk = party.original().spots.find_where(held => held?.kind == :milk) else panic("there's milk")
+  sit_out_the_party(tab)
+  restore(tab)
+  for _ in 0..milk_turns { tab.press_in(spot(milk), "t") }
+  finish(tab)
   expect results(tab)[0] == "{stars} of 3 stars" and level(tab) == "Level {end}"
   expect results(tab).last() == "You're now at level {end}."
 }
@@ -114,22 +117,22 @@ test "a link's encore is the same for everyone, and only moves her once, from it
   link = "/?party=encore-8-groups-5"
   (tab, friend) = (open_tab(link), open_tab("/", browser: "friend"))
   choose_encore(friend)
-  restore(friend)
+  play_perfectly(friend)
   friend.visit(link)
   expect tab.count(css(".grocery")) == 24 and drawn(tab, spots: 27) == drawn(friend, spots: 27)
   expect ticket_in(tab) == ticket_in(friend) and level(friend) == "Level 2"
-  restore(tab)
+  play_perfectly(tab)
   expect results(tab) == ["3 of 3 stars", "2 of 2", "6 of 6", "2 of 2", "You're now at level 1."]
   expect read_lately(tab).parties == ["Level 8 encore, groups, 3 of 3 stars"]
 
   tab.visit("/?party=encore-1-turns-5")
-  restore(tab)
+  play_perfectly(tab)
   expect level(tab) == "Level 2" and not tab.is_visible(repeat_notice)
   tab.click("Another encore")
   leave_untouched(tab)
   expect level(tab) == "Level 1"
   tab.visit("/?party=encore-1-turns-5")
-  restore(tab)
+  play_perfectly(tab)
   expect level(tab) == "Level 1" and tab.is_visible(repeat_notice)
   expect read_lately(tab).parties == [
     "Level 2 encore, places, 0 of 3 stars",
@@ -145,7 +148,7 @@ test "an encore stays as it was dealt while another tab changes her level" {
   sit_out_the_party(second)
   carry_by_key(second, 0, 12)
   before = drawn(second)
-  restore(first)
+  play_perfectly(first)
   expect level(first) == "Level 3" and level(second) == "Level 3" and drawn(second) == before
 
   second.reload()
@@ -167,7 +170,7 @@ test "choosing an encore asks before moves are lost, and deals at the level that
   tab.click("Keep tidying")
   expect move_count(tab) == "1 move"
   choose_encore(tab)
-  restore(other)
+  play_perfectly(other)
   tab.click("Leave it")
   expect billing(tab) == "Encore · Level 2, aimed at places"
 }

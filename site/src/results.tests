@@ -1,7 +1,7 @@
 import test_tabs { BrowserTab, css }
 import ./page_helpers {
-  carry, carry_by_key, drawn, finish, move_by_key, open_scrambled, original, restore_monday,
-  scrambled, spot, swap, swap_by_key, ticket_in, turn_around,
+  carry, carry_by_key, drawn, finish, make_moves, open_scrambled, original, restore, scrambled,
+  spot, swap, swap_by_key, ticket_in, turn_around,
 }
 
 with test_tabs
@@ -12,7 +12,7 @@ fn summary(tab: BrowserTab) -> List<Text> {
 
 test "a perfect round earns three stars, and shows a memory for places" {
   tab = open_scrambled()
-  restore_monday(tab)
+  restore(tab, input: :mouse)
   finish(tab)
   expect summary(tab) == [
     "Not a crumb out of place",
@@ -27,7 +27,7 @@ test "a perfect round earns three stars, and shows a memory for places" {
 
 test "swapping the two watermelons is no mistake, though it takes moves" {
   tab = open_scrambled()
-  restore_monday(tab)
+  restore(tab, input: :mouse)
   swap(tab, 6, 7)
   finish(tab)
   expect summary(tab) == [
@@ -104,7 +104,6 @@ test "the results fit a small phone" {
   expect not tab.overflows_horizontally(css(".note"))
 }
 
-// Plays by keyboard, which needs no Chromium and so is much quicker.
 fn finish_with(swaps: [(Int, Int)], turns: [Int] = []) -> BrowserTab {
   tab = open_scrambled()
   for (a, b) in swaps { swap_by_key(tab, a, b) }
@@ -228,7 +227,7 @@ test "she has a spare move for each pair of stray twins, and is only told when o
   :carry(first, _) = way_back[0] else panic("the way back starts with a carry")
   carry_by_key(tab, first, size + (moves - par) % 3)
   for left in reverse 0..moves - par { carry_by_key(tab, size + (left + 1) % 3, size + left % 3) }
-  for move in way_back[1..] { move_by_key(tab, move) }
+  make_moves(tab, way_back[1..])
   finish(tab)
   expect summary(tab)[1..] == [
     "{stars} of 3 stars",

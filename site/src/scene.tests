@@ -1,9 +1,9 @@
-import test_tabs { BoundingBox, BrowserTab, css, open_blank_tab, open_tab, wait }
+import test_tabs { BoundingBox, BrowserTab, css, open_tab, wait }
 import ./groceries { Kind }
 import ./nights { Night, Ticket }
 import ./page_helpers {
-  carry, carry_by_key, finish, monday, move_count, open_scrambled, sit_out_the_party, spot,
-  turn_around,
+  carry_by_key, finish, monday, move_count, open_on_phone, open_scrambled, restore,
+  sit_out_the_party, spot,
 }
 
 with test_tabs
@@ -71,10 +71,7 @@ test "in any window, no spot overlaps another, lies under the note or is off to 
 test "on a phone that's on its side, the largest fridge and its counter show without scrolling" {
   set_time_limit(2m)
   (width, height) = each((844, 390), (667, 375), (932, 430))
-  tab = open_blank_tab()
-  tab.add_touch_screen()
-  tab.resize(width, height)
-  tab.visit("/?party={each("sunday-1", "encore-8-groups-5")}")
+  tab = open_on_phone(width, height, address: "/?party={each("sunday-1", "encore-8-groups-5")}")
   window = BoundingBox { x: 0.0, y: 0.0, width: F64(width), height: F64(height) }
   for button in ["Close the door", "That's how it was", "Way back"] {
     boxes = tab.bounding_boxes(css(".spot"))
@@ -112,11 +109,10 @@ test "in any window, every grocery is drawn inside its spot, facing either way a
 
 test "in any window, the Turn button leaves the middle of every spot to be tapped" {
   set_time_limit(2m)
-  (ticket, tab) = (tickets[each(0..4)], open_blank_tab())
+  ticket = tickets[each(0..4)]
 
   // Buttons are bigger on a touch screen.
-  tab.add_touch_screen()
-  tab.visit("/?party={ticket.code()}")
+  tab = open_on_phone(320, 568, address: "/?party={ticket.code()}")
   sit_out_the_party(tab)
   kitchen = ticket.party().scrambled()
   for number in kitchen.all_spots().filter(number => kitchen.allows(:turn(number))) {
@@ -217,13 +213,7 @@ test "the biggest party can be undone on a phone, in the moves that the page sta
   expect tab.texts(css(".moves p")) == ["0 moves made. It can be done in 21."]
   expect tab.bounding_boxes(css(".spot"))
     .all(box => box.width >= 44.0 and box.x + box.width <= 360.0)
-  for move in ticket.party().way_back() {
-    match move {
-      :carry(from, to) => carry(tab, from, to)
-      :turn(number) => turn_around(tab, number)
-    }
-  }
-
+  restore(tab, input: :mouse)
   finish(tab)
   expect tab.is_visible("Not a crumb out of place")
   expect not tab.overflows_horizontally(css(".note"))

@@ -1,7 +1,7 @@
-import test_tabs { BrowserTab, css, open_blank_tab }
+import test_tabs { BrowserTab, css }
 import ./page_helpers {
-  carry, drawn, finish, monday, move_count, open_scrambled, original, scrambled, sit_out_the_party,
-  spot, turn_around,
+  carry, drawn, finish, move_count, open_on_phone, open_scrambled, original, scrambled,
+  sit_out_the_party, spot, turn_around,
 }
 
 with test_tabs
@@ -46,10 +46,8 @@ fn drag_butter(tab: BrowserTab, target: Str, is_finger: Bool) {
 
 test "on a phone, a drop on the note is no move, and one on the drawer reaches the counter" {
   set_time_limit(2m)
-  (tab, is_finger) = (open_blank_tab(), each(true, false))
-  if is_finger { tab.add_touch_screen() }
-  tab.resize(390, 844)
-  tab.visit(monday)
+  is_finger = each(true, false)
+  tab = open_on_phone(390, 844, has_touch: is_finger)
   sit_out_the_party(tab)
   for target in [css(".remark"), "That's how it was"] {
     drag_butter(tab, target, is_finger)
@@ -110,10 +108,7 @@ test "Escape or undo in the middle of a drag calls it off" {
 }
 
 test "a finger can drag or tap, and an interrupted touch moves nothing" {
-  tab = open_blank_tab()
-  tab.add_touch_screen()
-  tab.resize(390, 800)
-  tab.visit(monday)
+  tab = open_on_phone(390, 800)
   sit_out_the_party(tab)
   tab.finger_down(spot(0), 30.0, 30.0)
   tab.finger_move(spot(12), 30.0, 30.0)
@@ -138,10 +133,7 @@ test "a key that's pressed in the middle of a drag doesn't change what's being c
 }
 
 test "on a phone that's on its side, a tap on the gap under the fish carries it there" {
-  tab = open_blank_tab()
-  tab.add_touch_screen()
-  tab.resize(667, 375)
-  tab.visit("/?party=sunday-1")
+  tab = open_on_phone(667, 375, address: "/?party=sunday-1")
   sit_out_the_party(tab)
   for number in [9, 24, 5] { tab.tap(spot(number)) }
   gap = tab.bounding_box(spot(9))
@@ -240,10 +232,7 @@ test "on an encore, a drop on a taken spot turns neither thing" {
 }
 
 test "a finger can drop something on a taken spot in the door" {
-  tab = open_blank_tab()
-  tab.add_touch_screen()
-  tab.resize(390, 800)
-  tab.visit(monday)
+  tab = open_on_phone(390, 800)
   sit_out_the_party(tab)
   tab.finger_down(spot(2), 30.0, 30.0)
   tab.finger_move(spot(11), 30.0, 30.0)

@@ -1,7 +1,7 @@
-import test_tabs { BrowserTab, css, open_blank_tab, open_tab, wait }
+import test_tabs { BrowserTab, css, open_tab, wait }
 import ./page_helpers {
-  carry, drawn, finish, level, monday, move_count, open_scrambled, restore, restore_monday,
-  sit_out_the_party, spot,
+  carry, carry_by_key, drawn, finish, level, monday, move_count, open_on_phone, open_scrambled,
+  open_with_record, play_perfectly, repeat_notice, restore, sit_out_the_party, spot,
 }
 
 with test_tabs
@@ -10,7 +10,7 @@ fn tonight(tab: BrowserTab) -> Text { tab.name_of(css("nav [aria-current=true]")
 
 test "stars are kept, and the next visit starts on the next night" {
   tab = open_scrambled()
-  restore_monday(tab)
+  restore(tab, input: :mouse)
   finish(tab)
   expect tonight(tab) == "Monday, 3 of 3 stars"
   tab.click("Way back")
@@ -23,7 +23,7 @@ test "stars are kept, and the next visit starts on the next night" {
 
 test "a worse round takes no stars away, and each round starts clean" {
   tab = open_scrambled()
-  restore_monday(tab)
+  restore(tab, input: :mouse)
   finish(tab)
   tab.click("Fridge cam")
   tab.click("Another Monday")
@@ -48,11 +48,10 @@ test "a night deals a new fridge each time that it's chosen" {
 
 test "a party that's open in two tabs counts only once" {
   (first, second) = (open_scrambled(), open_scrambled())
-  restore_monday(second)
+  restore(second, input: :mouse)
   finish(first)
   finish(second)
-  notice = "You've played this very fridge before, so it isn't added to your record."
-  expect second.is_visible(notice) and not first.is_visible(notice)
+  expect second.is_visible(repeat_notice) and not first.is_visible(repeat_notice)
   expect tonight(second) == "Monday, 0 of 3 stars"
 }
 
@@ -83,10 +82,7 @@ test "however she leaves, she's asked just when there are moves to lose" {
   set_time_limit(2m)
   (progress, exit) = (Progress.all[each(0..6)], Exit.all[each(0..4)])
   tab = if progress == :studying { open_tab(monday) } else { open_scrambled() }
-  if progress == :moved {
-    for number in [0, 12] { tab.press_in(spot(number), "enter") }
-  }
-
+  if progress == :moved { carry_by_key(tab, 0, 12) }
   if progress is :turned | :undone | :finished { tab.press_in(spot(1), "t") }
   if progress == :undone { tab.press("ctrl+z") }
   if progress == :finished { finish(tab) }
@@ -113,9 +109,7 @@ test "choosing another night while the door is shut calls the party off" {
 }
 
 test "the game goes on when the saved record is damaged, or can't be written" {
-  tab = open_blank_tab()
-  tab.store(:local, "fridge-party", `{"best":{"monday":9}}`)
-  tab.visit(monday)
+  tab = open_with_record(`{"best":{"monday":9}}`, address: monday)
   expect tonight(tab) == "Monday, 0 of 3 stars"
   tab.set_storage_full(true)
   sit_out_the_party(tab)
@@ -125,9 +119,7 @@ test "the game goes on when the saved record is damaged, or can't be written" {
 
 test "in any window, all eight choices and the corner's buttons hold their words, and are clear" {
   set_time_limit(2m)
-  tab = open_blank_tab()
-  if each(false, true) { tab.add_touch_screen() }
-  tab.visit("/")
+  tab = open_on_phone(320, 568, address: "/", has_touch: each(false, true))
   for (width, height) in [(320, 568), (390, 800), (667, 375), (844, 390), (930, 700), (1060, 700)] {
     tab.resize(width, height)
     boxes = tab.bounding_boxes(css("header :is(h1, button)"))
@@ -154,7 +146,7 @@ test "the Encore button's tooltip doesn't outlast a level that another tab has c
   tab.hover(css("nav .encore"))
   wait(1s)
   expect tab.texts(css("[role=tooltip]")) == ["Level 1, aimed at places"]
-  restore(other)
+  play_perfectly(other)
   expect level(tab) == "Level 2"
   expect tab.texts(css("[role=tooltip]")).all(tip => tip == "Level 2, aimed at places")
 }
