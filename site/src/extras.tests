@@ -1,8 +1,8 @@
 import test_tabs { BrowserTab, css, open_tab, role, wait }
 import ./page_helpers {
-  Recent, billing, carry, choose_encore, close_sheet, drawn, finish, leave_untouched, level, monday,
-  move_count, open_on_phone, open_scrambled, open_with_record, play_perfectly, read_lately, restore,
-  sit_out_the_party, swap_by_key,
+  Recent, billing, carry, choose_encore, close_sheet, drawn, finish, heading, leave_untouched,
+  level, monday, move_count, open_on_phone, open_scrambled, open_with_record, play_perfectly,
+  read_lately, restore, sit_out_the_party, swap_by_key,
 }
 
 with test_tabs
@@ -186,8 +186,6 @@ test "on a small phone, a full notebook and the rules open at the top, with thei
     }
   }
 }
-
-fn heading(tab: BrowserTab) -> Text { tab.texts(css(".note h2"))[0] }
 
 test "on a phone, a second tap on the way out of the rules doesn't go through to the game" {
   set_time_limit(2m)

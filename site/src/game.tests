@@ -1,7 +1,9 @@
 import json
 import test_tabs { BrowserTab, css }
 import ./nights { Night }
-import ./page_helpers { carry, drawn, move_count, open_scrambled, original, scrambled, spot }
+import ./page_helpers {
+  carry, drawn, move_count, open_scrambled, original, read_results, scrambled, spot,
+}
 
 with test_tabs
 
@@ -111,14 +113,14 @@ fn play(steps: [Step]) -> Int {
   page_helpers.finish(tab)
   (wrong, moves) = (model.wrong_spots().size, model.past.size)
   earned = if wrong > 2 { 0 } else if wrong > 0 { 1 } else if moves > 7 { 2 } else { 3 }
-  expect tab.name_of(css(".score .stars")) == "{earned} of 3 stars"
+  expect read_results(tab).stars == "{earned} of 3 stars"
   expect tab.texts(css(".score b")) == ["{12 - wrong} of 12", moves.with_noun("move", "moves")]
   expect tab.count(css(".mistake")) == wrong
 
   kept = json.decode<Record>(tab.stored(:local, "fridge-party") else "")
   expect Night.all.map(night => Int(kept.stars_on(night))) == [earned, 0, 0, 0, 0, 0, 0]
   tallies = [kept.recall.places, kept.recall.groups, kept.recall.facings]
-  expect tab.texts(css(".memory li b")) == tallies.map(it => "{it.caught} of {it.total}")
+  expect read_results(tab).finding.bars == tallies.map(it => "{it.caught} of {it.total}")
   earned
 }
 

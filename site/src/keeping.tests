@@ -2,7 +2,7 @@ import sim { always }
 import test_tabs { BrowserTab, css, open_tab, wait }
 import ./page_helpers {
   carry_by_key, drawn, finish, monday, move_count, open_scrambled, open_with_record, original,
-  repeat_notice, restore, scrambled, sit_out_the_party, spot, swap_by_key,
+  read_results, repeat_notice, restore, scrambled, sit_out_the_party, spot, swap_by_key,
 }
 
 with test_tabs
@@ -30,7 +30,7 @@ test "a half-tidied fridge survives a reload, with nothing in hand and Undo back
   expect drawn(tab) == scrambled and move_count(tab) == "0 moves"
   restore(tab)
   finish(tab)
-  expect tab.name_of(css(".score .stars")) == "3 of 3 stars"
+  expect read_results(tab).stars == "3 of 3 stars"
 }
 
 test "with no link, a reload keeps the fridge that's being studied, and then its party" {
@@ -151,7 +151,7 @@ test "a finished round isn't kept, and isn't counted again" {
   swap_by_key(tab, 6, 7)
   tab.reload()
   finish(tab)
-  expect tab.name_of(css(".score .stars")) == "2 of 3 stars" and tab.is_visible("12 of 12")
+  expect read_results(tab).stars == "2 of 3 stars" and tab.is_visible("12 of 12")
   expect tab.is_visible("You remember actual places") and not tab.is_visible(repeat_notice)
   expect tab.stored(:session, key) is none
 

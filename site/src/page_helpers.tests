@@ -129,6 +129,38 @@ pub fn close_sheet(tab: BrowserTab) {
   wait(1s)
 }
 
+fn only_text(tab: BrowserTab, selector: Str) -> Text {
+  [text] = tab.texts(css(selector)) else panic("{selector} should match one element")
+  text
+}
+
+pub fn heading(tab: BrowserTab) -> Text { only_text(tab, ".note h2") }
+pub fn remark(tab: BrowserTab) -> Text { only_text(tab, ".remark") }
+
+// The box that says what she remembers, which is on the results and in the notebook.
+pub data Finding { verdict: Text, reason: Text, bars: List<Text> }
+
+pub fn read_finding(tab: BrowserTab, within: Str) -> Finding {
+  Finding {
+    verdict: only_text(tab, "{within} .memory h3"),
+    reason: only_text(tab, "{within} .memory p"),
+    bars: tab.texts(css("{within} .memory li b")),
+  }
+}
+
+// The note at the end of a round. Only an encore's has a sentence about her level.
+pub data Results { heading: Text, stars: Text, score: Text, finding: Finding, level: Text? }
+
+pub fn read_results(tab: BrowserTab) -> Results {
+  Results {
+    heading: heading(tab),
+    stars: tab.name_of(css(".score .stars")),
+    score: only_text(tab, ".score p"),
+    finding: read_finding(tab, ".note"),
+    level: if tab.count(css(".level")) == 0 { none } else { only_text(tab, ".level") },
+  }
+}
+
 // What the notebook has under "Lately".
 pub data Recent { parties: List<Text>, bars: List<Text>, next: Text }
 

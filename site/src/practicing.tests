@@ -2,21 +2,16 @@
 import test_tabs { BrowserTab, css, open_tab }
 import ./page_helpers {
   billing, carry_by_key, choose_encore, close_sheet, drawn, finish, leave_untouched, level, monday,
-  move_count, open_scrambled, open_with_record, play_perfectly, read_lately, repeat_notice, restore,
-  sit_out_the_party, spot, swap_by_key, ticket_in,
+  move_count, open_scrambled, open_with_record, play_perfectly, read_lately, read_results,
+  repeat_notice, restore, sit_out_the_party, spot, swap_by_key, ticket_in,
 }
 
 with test_tabs
 
-// The stars, the bars, and the sentence about her level.
-fn results(tab: BrowserTab) -> List<Text> {
-  [tab.name_of(css(".score .stars"))] + tab.texts(css(".note :is(.memory li b, .level)"))
-}
-
 // How many dances of each kind the party has, as the bars of an untouched fridge show it.
 fn dances(tab: BrowserTab) -> List<Text> {
   leave_untouched(tab)
-  tab.texts(css(".note .memory li b"))
+  read_results(tab).finding.bars
 }
 
 test "her first encore takes her to level 2, and a new visit opens the next" {
@@ -25,7 +20,9 @@ test "her first encore takes her to level 2, and a new visit opens the next" {
   expect billing(tab) == "Encore · Level 1, aimed at places" and tab.count(css(".grocery")) == 12
   expect tab.name_of(css("nav [aria-current=true]")) == "Encore, level 1"
   play_perfectly(tab)
-  expect results(tab) == ["3 of 3 stars", "2 of 2", "1 of 1", "1 of 1", "You're now at level 2."]
+  results = read_results(tab)
+  expect results.stars == "3 of 3 stars" and results.level == "You're now at level 2."
+  expect results.finding.bars == ["2 of 2", "1 of 1", "1 of 1"]
   expect level(tab) == "Level 2" and tab.count(css("nav .earned")) == 0
   tab.click("Your memory so far")
   expect tab.is_visible("You've tidied up after 1 party, and have 0 of the week's 21 stars.")
@@ -100,16 +97,18 @@ test "two stars or three take her up as far as level 8, and one leaves her where
   restore(tab)
   for _ in 0..milk_turns { tab.press_in(spot(milk), "t") }
   finish(tab)
-  expect results(tab)[0] == "{stars} of 3 stars" and level(tab) == "Level {end}"
-  expect results(tab).last() == "You're now at level {end}."
+  results = read_results(tab)
+  expect results.stars == "{stars} of 3 stars" and level(tab) == "Level {end}"
+  expect results.level == "You're now at level {end}."
 }
 
 test "an untouched encore catches nothing, and takes her down as far as level 1" {
   (start, aimed, end) = each((3, 3, 2), (1, 2, 1))
   tab = open_encore_at(start)
   leave_untouched(tab)
-  expect results(tab)
-    == ["0 of 3 stars", "0 of {aimed}", "0 of 1", "0 of 1", "You're now at level {end}."]
+  results = read_results(tab)
+  expect results.stars == "0 of 3 stars" and results.level == "You're now at level {end}."
+  expect results.finding.bars == ["0 of {aimed}", "0 of 1", "0 of 1"]
 }
 
 test "a link's encore is the same for everyone, and only moves her once, from its own level" {
@@ -122,7 +121,9 @@ test "a link's encore is the same for everyone, and only moves her once, from it
   expect tab.count(css(".grocery")) == 24 and drawn(tab, spots: 27) == drawn(friend, spots: 27)
   expect ticket_in(tab) == ticket_in(friend) and level(friend) == "Level 2"
   play_perfectly(tab)
-  expect results(tab) == ["3 of 3 stars", "2 of 2", "6 of 6", "2 of 2", "You're now at level 1."]
+  results = read_results(tab)
+  expect results.stars == "3 of 3 stars" and results.level == "You're now at level 1."
+  expect results.finding.bars == ["2 of 2", "6 of 6", "2 of 2"]
   expect read_lately(tab).parties == ["Level 8 encore, groups, 3 of 3 stars"]
 
   tab.visit("/?party=encore-1-turns-5")
@@ -156,7 +157,9 @@ test "an encore stays as it was dealt while another tab changes her level" {
   expect drawn(second) == before and move_count(second) == "1 move"
   second.click("Undo")
   finish(second)
-  expect results(second) == ["0 of 3 stars", "0 of 3", "0 of 1", "0 of 1", "You're now at level 3."]
+  results = read_results(second)
+  expect results.stars == "0 of 3 stars" and results.level == "You're now at level 3."
+  expect results.finding.bars == ["0 of 3", "0 of 1", "0 of 1"]
   for tab in [first, second] {
     expect read_lately(tab).parties
       == ["Level 2 encore, places, 0 of 3 stars", "Level 2 encore, places, 3 of 3 stars"]

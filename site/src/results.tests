@@ -1,24 +1,18 @@
 import test_tabs { BrowserTab, css }
 import ./page_helpers {
-  carry, carry_by_key, drawn, finish, make_moves, open_scrambled, original, restore, scrambled,
-  spot, swap, swap_by_key, ticket_in, turn_around,
+  Finding, carry, carry_by_key, drawn, finish, heading, make_moves, open_scrambled, original,
+  read_finding, read_results, restore, scrambled, spot, swap, swap_by_key, ticket_in, turn_around,
 }
 
 with test_tabs
-
-fn summary(tab: BrowserTab) -> List<Text> {
-  tab.texts(css(".note h2")) + [tab.name_of(css(".score .stars"))] + tab.texts(css(".score p"))
-}
 
 test "a perfect round earns three stars, and shows a memory for places" {
   tab = open_scrambled()
   restore(tab, input: :mouse)
   finish(tab)
-  expect summary(tab) == [
-    "Not a crumb out of place",
-    "3 of 3 stars",
-    "12 of 12 exactly right, in 7 moves. It could be done in 7.",
-  ]
+  results = read_results(tab)
+  expect results.heading == "Not a crumb out of place" and results.stars == "3 of 3 stars"
+  expect results.score == "12 of 12 exactly right, in 7 moves. It could be done in 7."
   expect tab.count(css(".score .earned")) == 3 and tab.count(css(".mistake")) == 0
   expect tab.is_visible("You remember actual places") and tab.count(css(".face")) == 12
   tab.click("See what they got up to")
@@ -30,11 +24,9 @@ test "swapping the two watermelons is no mistake, though it takes moves" {
   restore(tab, input: :mouse)
   swap(tab, 6, 7)
   finish(tab)
-  expect summary(tab) == [
-    "Right, the long way round",
-    "2 of 3 stars",
-    "12 of 12 exactly right, in 10 moves. It could be done in 7.",
-  ]
+  results = read_results(tab)
+  expect results.heading == "Right, the long way round" and results.stars == "2 of 3 stars"
+  expect results.score == "12 of 12 exactly right, in 10 moves. It could be done in 7."
   expect tab.count(css(".score .earned")) == 2 and tab.count(css(".mistake")) == 0
 }
 
@@ -43,11 +35,9 @@ test "someone who only sorts out the groups is told so" {
   swap(tab, 2, 11)
   turn_around(tab, 8)
   finish(tab)
-  expect summary(tab) == [
-    "Getting warmer",
-    "1 of 3 stars",
-    "10 of 12 exactly right, in 4 moves. It could be done in 7.",
-  ]
+  results = read_results(tab)
+  expect results.heading == "Getting warmer" and results.stars == "1 of 3 stars"
+  expect results.score == "10 of 12 exactly right, in 4 moves. It could be done in 7."
   expect tab.is_visible("You remember groups, more than places")
   expect tab.texts(css(".memory li")) == [
     "Changes that kept groups 0 of 1",
@@ -94,7 +84,7 @@ test "a round can't end with something on the counter, and nothing moves once it
   tab.click("Yours")
   tab.press("ctrl+z")
   tab.press("t")
-  expect drawn(tab) == scrambled and summary(tab)[0] == "They got away with it"
+  expect drawn(tab) == scrambled and heading(tab) == "They got away with it"
 }
 
 test "the results fit a small phone" {
@@ -112,15 +102,6 @@ fn finish_with(swaps: [(Int, Int)], turns: [Int] = []) -> BrowserTab {
   tab
 }
 
-// The verdict, the sentence under it, and each bar's figure.
-fn memory(tab: BrowserTab, within: Str = ".note") -> List<Text> {
-  tab.texts(css("{within} .memory :is(h3, p, li b)"))
-}
-
-fn score(tab: BrowserTab) -> List<Text> {
-  [tab.name_of(css(".score .stars")), tab.texts(css(".score b"))[0]]
-}
-
 fn put_down_to_luck(spoiled: Int, put_right: Int) -> Text {
   "You spoiled {spoiled} spots and put only {put_right} right, so catching a change that kept the groups could be luck, and doesn't count."
 }
@@ -128,32 +109,36 @@ fn put_down_to_luck(spoiled: Int, put_right: Int) -> Text {
 test "spoiling as many spots as were put right earns no credit for places, here or in the notebook" {
   tab = finish_with([(0, 1), (2, 11), (3, 4), (9, 10)], turns: [8])
   verdict = "You remember groups, more than places"
-  expect score(tab) == ["0 of 3 stars", "8 of 12"]
-  expect memory(tab) == [verdict, put_down_to_luck(4, 4), "0 of 1", "1 of 1", "1 of 1"]
+  results = read_results(tab)
+  expect results.stars == "0 of 3 stars" and results.score.starts_with("8 of 12 exactly right")
+  expect results.finding
+    == Finding { verdict, reason: put_down_to_luck(4, 4), bars: ["0 of 1", "1 of 1", "1 of 1"] }
   tab.click("Your memory so far")
-  notebook = memory(tab, within: "dialog")
-  expect notebook[0] == verdict and notebook[2..] == memory(tab)[2..]
+  notebook = read_finding(tab, "dialog")
+  expect notebook.verdict == verdict and notebook.bars == results.finding.bars
 }
 
 test "spoiling one spot fewer still earns it, however many things face the wrong way" {
   tab = finish_with([(0, 1), (2, 11), (3, 4), (4, 5)], turns: [8, 0, 2])
   tab.click("Yours")
   expect drawn(tab).starts_with("milk* butter cheese* beets pickles jam ")
-  expect score(tab)[1] == "7 of 12"
-  expect memory(tab) == [
-    "You remember actual places",
-    "You caught changes even where every group still looked whole.",
-    "1 of 1",
-    "1 of 1",
-    "1 of 1",
-  ]
+  results = read_results(tab)
+  expect results.score.starts_with("7 of 12 exactly right")
+  expect results.finding == Finding {
+    verdict: "You remember actual places",
+    reason: "You caught changes even where every group still looked whole.",
+    bars: ["1 of 1", "1 of 1", "1 of 1"],
+  }
 }
 
 test "a catch that doesn't count is explained with both numbers, and is still on the fridge cam" {
   spoiled = each(2, 3)
   tab = finish_with([(0, 1), (3, 4), (4, 5)][..spoiled])
-  expect memory(tab)
-    == ["The groceries have you fooled", put_down_to_luck(spoiled, 2), "0 of 1", "0 of 1", "0 of 1"]
+  expect read_results(tab).finding == Finding {
+    verdict: "The groceries have you fooled",
+    reason: put_down_to_luck(spoiled, 2),
+    bars: ["0 of 1", "0 of 1", "0 of 1"],
+  }
 
   tab.click("Fridge cam")
   for _ in 0..3 { tab.click("Step forward") }
@@ -161,10 +146,9 @@ test "a catch that doesn't count is explained with both numbers, and is still on
 }
 
 test "where no catch is taken away, the verdict has its usual reason" {
-  expect memory(finish_with([(3, 4)]))[..2] == [
-    "The groceries have you fooled",
-    "Try naming each shelf's group, and then its order from left to right.",
-  ]
+  finding = read_results(finish_with([(3, 4)])).finding
+  expect finding.verdict == "The groceries have you fooled"
+  expect finding.reason == "Try naming each shelf's group, and then its order from left to right."
 }
 
 const spare_move_sentence = "A spare move saved your third star: you get one for each pair of identical things that were both out of place."
@@ -188,11 +172,9 @@ test "starting with the other noodle box takes one more move, and still earns th
   expect tab.texts(css(".moves :is(p, span)")) == ["13 moves made. It can be done in 12.", "+1"]
   expect not tab.has_text(css("body"), "spare")
   finish(tab)
-  expect summary(tab) == [
-    "Not a crumb out of place",
-    "3 of 3 stars",
-    "16 of 16 exactly right, in 13 moves. It could be done in 12.",
-  ]
+  results = read_results(tab)
+  expect results.heading == "Not a crumb out of place" and results.stars == "3 of 3 stars"
+  expect results.score == "16 of 16 exactly right, in 13 moves. It could be done in 12."
   expect tab.texts(css(".spare")) == [spare_move_sentence]
   expect tab.is_visible("Thursday, 3 of 3 stars")
 }
@@ -202,11 +184,9 @@ test "one carry more than her spare move allows earns two stars" {
   tab.drag(spot(16), spot(17))
   tab.drag(spot(17), spot(12))
   finish(tab)
-  expect summary(tab) == [
-    "Right, the long way round",
-    "2 of 3 stars",
-    "16 of 16 exactly right, in 14 moves. It could be done in 12.",
-  ]
+  results = read_results(tab)
+  expect results.heading == "Right, the long way round" and results.stars == "2 of 3 stars"
+  expect results.score == "16 of 16 exactly right, in 14 moves. It could be done in 12."
   expect tab.count(css(".spare")) == 0
 }
 
@@ -229,10 +209,10 @@ test "she has a spare move for each pair of stray twins, and is only told when o
   for left in reverse 0..moves - par { carry_by_key(tab, size + (left + 1) % 3, size + left % 3) }
   make_moves(tab, way_back[1..])
   finish(tab)
-  expect summary(tab)[1..] == [
-    "{stars} of 3 stars",
-    "{size} of {size} exactly right, in {moves} moves. It could be done in {par}.",
-  ]
+  results = read_results(tab)
+  expect results.stars == "{stars} of 3 stars"
+  expect results.score
+    == "{size} of {size} exactly right, in {moves} moves. It could be done in {par}."
   expect tab.is_visible(spare_move_sentence) == is_told
 }
 
@@ -250,9 +230,10 @@ fn remarks_on_camera(tab: BrowserTab, dances: Int) -> List<Text> {
 
 test "swapping the butter and the ketchup mends no group, here, on the cam or in the notebook" {
   tab = finish_with([(0, 9)])
-  expect memory(tab)[0] == "The groceries have you fooled"
-  expect memory(tab)[2..] == ["0 of 1", "0 of 1", "0 of 1"]
-  expect score(tab)[1] == "6 of 12"
+  results = read_results(tab)
+  expect results.finding.verdict == "The groceries have you fooled"
+  expect results.finding.bars == ["0 of 1", "0 of 1", "0 of 1"]
+  expect results.score.starts_with("6 of 12 exactly right")
   expect tab.texts(css(".legend li")) == [
     "1 in the right spot, facing the wrong way",
     "4 with the right group, in the wrong spot",
@@ -261,7 +242,7 @@ test "swapping the butter and the ketchup mends no group, here, on the cam or in
   expect remarks_on_camera(tab, 3)[1] == "Gatecrash. You didn't put it right."
   tab.reload()
   tab.click("Your memory so far")
-  expect memory(tab, within: "dialog")[2..] == ["0 of 1", "0 of 1", "0 of 1"]
+  expect read_finding(tab, "dialog").bars == ["0 of 1", "0 of 1", "0 of 1"]
 }
 
 test "undoing part of a conga mends no group that's still as split" {

@@ -1,7 +1,7 @@
 import test_tabs { BrowserTab, css }
 import ./page_helpers {
-  carry, drawn, finish, move_count, open_on_phone, open_scrambled, original, scrambled,
-  sit_out_the_party, spot, turn_around,
+  carry, drawn, finish, move_count, open_on_phone, open_scrambled, original, read_results, remark,
+  scrambled, sit_out_the_party, spot, turn_around,
 }
 
 with test_tabs
@@ -145,8 +145,6 @@ test "on a phone that's on its side, a tap on the gap under the fish carries it 
 const milk_on_butter =
   "milk - mustard jam beets pickles melon melon carrot ketchup soy cheese butter - -"
 
-fn remark(tab: BrowserTab) -> Text { tab.texts(css(".remark"))[0] }
-
 test "a drop on a taken spot sends what stood there to the counter, and can earn three stars" {
   tab = open_scrambled()
   tab.drag(spot(1), spot(0))
@@ -157,7 +155,7 @@ test "a drop on a taken spot sends what stood there to the counter, and can earn
   turn_around(tab, 8)
   expect drawn(tab) == original and move_count(tab) == "7 moves"
   finish(tab)
-  expect tab.name_of(css(".score .stars")) == "3 of 3 stars"
+  expect read_results(tab).stars == "3 of 3 stars"
 }
 
 test "a drop on a taken spot survives a reload, and Undo takes it back a move at a time" {
