@@ -2,7 +2,7 @@ import test_tabs { BrowserTab, css, open_tab, role, wait }
 import ./page_helpers {
   Recent, billing, carry, choose_encore, close_sheet, drawn, finish, heading, leave_untouched,
   level, monday, move_count, open_on_phone, open_scrambled, open_with_record, play_perfectly,
-  read_lately, restore, sit_out_the_party, swap_by_key,
+  read_lately, read_results, restore, sit_out_the_party, swap_by_key, turn_around,
 }
 
 with test_tabs
@@ -265,4 +265,13 @@ test "nothing else is held up when a sheet closes" {
   expect move_count(tab) == "0 moves"
   tab.click("Friday, 0 of 3 stars")
   expect billing(tab) == "Friday · Disco on ice"
+}
+
+test "answering \"Keep tidying\" holds nothing up" {
+  tab = open_scrambled()
+  turn_around(tab, 8)
+  tab.click("Tuesday, 0 of 3 stars")
+  tab.click("Keep tidying")
+  finish(tab)
+  expect read_results(tab).score == "8 of 12 exactly right, in 1 move. It could be done in 7."
 }

@@ -1,6 +1,7 @@
 import test_tabs { css, open_tab, wait }
 import ./page_helpers {
-  carry, drawn, monday, move_count, open_scrambled, original, scrambled, spot, swap, turn_around,
+  carry, drawn, monday, move_count, open_scrambled, original, remark, scrambled, spot, swap,
+  turn_around,
 }
 
 with test_tabs
@@ -91,4 +92,18 @@ test "holding T down turns something only once" {
   tab.key_repeat("t")
   tab.key_up("t")
   expect move_count(tab) == "1 move"
+}
+
+test "the note follows a tap, a turn, an undo and a turn that's refused" {
+  tab = open_scrambled()
+  tab.click(spot(1))
+  expect remark(tab) == "You have the milk. Choose an empty spot, or turn it around."
+  tab.click("Turn")
+  expect remark(tab) == "The milk now faces right."
+  tab.click("Undo")
+  expect remark(tab) == "You took that move back."
+  tab.click(spot(3))
+  tab.press("t")
+  expect remark(tab) == "There's no need to turn the jam. It looks the same from both sides."
+  expect move_count(tab) == "0 moves"
 }

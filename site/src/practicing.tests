@@ -189,3 +189,26 @@ test "an encore can be shared, and its films show each dance and the way back" {
   tab.click("Way back")
   expect tab.is_visible("Move 0 of {ticket.party().par()}")
 }
+
+// Players' browsers hold records like this one, so its names and its shape can't change.
+const saved_text = `{"best":{"monday":1},"recall":{"places":{"caught":1,"total":2},"groups":{"caught":1,"total":2},"facings":{"caught":0,"total":3}},"played":["monday-1","encore-1-turns-5"],"level":1,"lately":[{"occasion":{"encore":{"level":1,"aim":"turns"}},"stars":0,"recall":{"places":{"caught":0,"total":1},"groups":{"caught":0,"total":1},"facings":{"caught":0,"total":2}}},{"occasion":{"night":"monday"},"stars":1,"recall":{"places":{"caught":1,"total":1},"groups":{"caught":1,"total":1},"facings":{"caught":0,"total":1}}}]}`
+
+test "a night and an encore are saved as they always have been" {
+  tab = open_scrambled()
+  swap_by_key(tab, 0, 1)
+  swap_by_key(tab, 2, 11)
+  finish(tab)
+  tab.visit("/?party=encore-1-turns-5")
+  leave_untouched(tab)
+  expect tab.stored(:local, "fridge-party") == saved_text
+}
+
+test "a new visit with that record opens an encore, and its notebook has both parties" {
+  tab = open_with_record(saved_text)
+  expect billing(tab) == "Encore · Level 1, aimed at turns"
+  recent = read_lately(tab)
+  expect recent.parties == ["Level 1 encore, turns, 0 of 3 stars", "Monday, 1 of 3 stars"]
+  expect recent.bars == ["1 of 2", "1 of 2", "0 of 3"]
+  tab.click("Your memory so far")
+  expect tab.is_visible("You've tidied up after 2 parties, and have 1 of the week's 21 stars.")
+}

@@ -1,7 +1,8 @@
 import test_tabs { BrowserTab, css }
 import ./page_helpers {
   Finding, carry, carry_by_key, drawn, finish, heading, make_moves, open_scrambled, original,
-  read_finding, read_results, restore, scrambled, spot, swap, swap_by_key, ticket_in, turn_around,
+  read_finding, read_lately, read_results, restore, scrambled, spot, swap, swap_by_key, ticket_in,
+  turn_around,
 }
 
 with test_tabs
@@ -166,6 +167,7 @@ fn drag_thursday_back() -> BrowserTab {
 
 test "starting with the other noodle box takes one more move, and still earns three stars" {
   tab = drag_thursday_back()
+  if each(false, true) { tab.reload() }
   tab.drag(spot(16), spot(12))
 
   // Until she finishes, the note counts against the stated number alone.
@@ -259,4 +261,35 @@ test "groups that she has gathered count as mended, though another dance's stray
   finish(tab)
   expect tab.texts(css(".memory li"))[1] == "Changes that broke groups 1 of 2"
   expect remarks_on_camera(tab, 3)[2] == "Gatecrash. You mended the groups, but not the order."
+}
+
+test "someone who only undoes the tango remembers places, and is next aimed at groups" {
+  tab = finish_with([(0, 1)])
+  results = read_results(tab)
+  expect results.stars == "0 of 3 stars"
+  expect results.score == "9 of 12 exactly right, in 3 moves. It could be done in 7."
+  expect results.finding == Finding {
+    verdict: "You remember places, more than groups",
+    reason: "You caught the subtle changes, yet left things in the wrong company.",
+    bars: ["1 of 1", "0 of 1", "0 of 1"],
+  }
+
+  expect read_lately(tab).next
+    == "Your next encore is level 1, aimed at groups: changes that break the groups."
+}
+
+test "a dance whose things are back in their places is caught, whatever stands beside them" {
+  tab = finish_with([(2, 11), (1, 9)])  // The mustard and the cheese, the milk and the ketchup.
+  results = read_results(tab)
+  expect results.score == "8 of 12 exactly right, in 6 moves. It could be done in 7."
+  expect results.finding.bars[1] == "1 of 1"
+  expect tab.texts(css(".legend li")).has("2 in the wrong company")
+  expect remarks_on_camera(tab, 3)[1] == "Gatecrash. You put it right."
+}
+
+test "turning every lopsided thing fills the bar for turns" {
+  results = read_results(finish_with([], turns: [1, 8, 11]))
+  expect results.stars == "0 of 3 stars"
+  expect results.score.starts_with("8 of 12 exactly right, in 3 moves.")
+  expect results.finding.bars == ["0 of 1", "0 of 1", "1 of 1"]
 }

@@ -87,6 +87,12 @@ test "a drop on a taken part of the counter finds the nearest free part" {
   expect drawn(tab).ends_with("butter milk -")
 }
 
+test "from the counter, a drop on a taken part of it can find the thing's own spot" {
+  tab = open_scrambled()
+  for (from, to) in [(0, 12), (1, 13), (13, 12)] { tab.drag(spot(from), spot(to)) }
+  expect drawn(tab).ends_with("butter milk -") and move_count(tab) == "2 moves"
+}
+
 test "a shaky click still picks something up" {
   tab = open_scrambled()
   start_dragging(tab, 0, 0)
