@@ -66,7 +66,7 @@ A night's link is like `?party=monday-17`, and an encore's is like `?party=encor
 
 ### Proved, for every party and any moves
 
-The party, whether it's a night's or an encore's (`party`, `nights`, `encores`, `fridges`, `layout`):
+The party, whether it's a night's or an encore's (`party`, `dealing`, `links`, `encores`, `fridges`, `layout`):
 
 - The same items are there before the party, after it, and after each of the player's moves. The fridge is stocked full, and the party leaves it full and the counter clear.
 - There's a way back that takes exactly the stated number of moves, all of them moves that the player may make, and it earns three stars.
@@ -147,7 +147,7 @@ It's all in site/src.
 
 | | |
 |-|-|
-| The rules, with no vars or views | `groceries`, `kitchen` (moves), `fridges` (stocking), `party` (a scramble and its way back), `nights` (links, and choosing the dancers), `encores` (levels and aims), `fewest` (why there's no shortcut), `attempt` (moves, undo and stars), `recall`, `record`, `lately` (the last ten parties), `round`, `keeping` (a round across a reload), `layout`, `aiming`, `words` |
+| The rules, with no vars or views | `groceries`, `kitchen` (moves), `fridges` (stocking), `party` (a scramble and its way back), `nights`, `encores` (levels and aims), `occasions` (either of those), `links`, `dealing`, `dancers`, `fewest` (why there's no shortcut), `attempt` (moves, undo and stars), `recall`, `record`, `lately` (the last ten parties), `round`, `keeping` (a round across a reload), `layout`, `aiming`, `words` |
 | Their longer proofs | `proofs/` |
 | The state | `game`, `hand`, `replay` |
 | The picture | `scene`, `appliance`, `festivities`, `spots`, `art/` |

@@ -1,4 +1,4 @@
-import ./nights { Ticket }
+import ./links { Ticket }
 
 // Dances are counted in this order: kept groups, broke groups, turned.
 fn count_dances(steps: [Step]) -> List<Int> {

@@ -4,7 +4,8 @@ import storage
 import widgets/toasts
 import ./keeping
 import ./kitchen { Move }
-import ./nights { Occasion, Ticket }
+import ./links { Ticket }
+import ./occasions { Occasion }
 import ./record { Record }
 import ./round { Round }
 

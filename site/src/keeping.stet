@@ -1,7 +1,7 @@
 // Keeps an unfinished round in its tab, so that it survives a reload.
 import json { Json }
 import ./kitchen { Move, played }
-import ./nights { Ticket }
+import ./links { Ticket }
 import ./round { Round }
 
 const key = "fridge-party-round"
@@ -76,5 +76,5 @@ pub proof fn a_round_comes_back_as_it_was(round: Round, linked: Ticket?) {
       and back.phase == if round.phase == :studying { :studying } else { :restoring }
   }
 
-  proof nights.a_code_names_one_ticket(round.ticket, round.ticket)
+  proof links.a_code_names_one_ticket(round.ticket, round.ticket)
 }

@@ -2,7 +2,7 @@
 import json { Json }
 import ./attempt { Stars }
 import ./encores { Aim }
-import ./nights { Occasion }
+import ./occasions { Occasion }
 import ./recall { Recall, Tally }
 
 // A party that has been counted.

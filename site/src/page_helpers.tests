@@ -2,7 +2,7 @@
 import json
 import test_tabs { BrowserTab, css, open_blank_tab, open_tab, wait }
 import ./kitchen { Move }
-import ./nights { Ticket }
+import ./links { Ticket }
 import ./rule_helpers { swap_moves }
 
 // Most of the tests play this party. A star marks something that's turned around.

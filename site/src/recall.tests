@@ -1,5 +1,5 @@
 import ./groceries { Kind }
-import ./nights { Ticket }
+import ./links { Ticket }
 import ./rule_helpers { after_swaps, attempt_with, example_party, swap_moves }
 
 fn review_of(swaps: [(Int, Int)], turns: [Int] = []) -> Review {

@@ -3,7 +3,9 @@ import json { Json }
 import ./attempt { Stars }
 import ./encores { Encore, Level }
 import ./lately { Entry, Lately, add_newest, bars, weakest }
-import ./nights { Night, Occasion, Ticket }
+import ./links { Ticket }
+import ./nights { Night }
+import ./occasions { Occasion }
 import ./recall { Recall, Tally }
 
 // `best` is by each night's name, and `played` has the code of every party that's been counted.

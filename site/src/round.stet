@@ -3,7 +3,7 @@
 import ./attempt { Attempt, Stars, is_restored, spare_moves, stars_for }
 import ./fewest { has_no_shortcut }
 import ./kitchen { Kitchen, Move, counter_size, has_same_items, played }
-import ./nights { Ticket }
+import ./links { Ticket }
 import ./party { Party }
 import ./recall { Review, gives_nothing_away }
 import ./record { Record }

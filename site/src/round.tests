@@ -1,6 +1,7 @@
 import random { Rng }
 import ./encores { Aim, Encore }
-import ./nights { Night, Occasion }
+import ./nights { Night }
+import ./occasions { Occasion }
 import ./recall { Recall, Tally }
 
 // This is the party that page_helpers.tests writes out.

@@ -1,6 +1,7 @@
 import test_tabs { BoundingBox, BrowserTab, css, open_tab, wait }
 import ./groceries { Kind }
-import ./nights { Night, Ticket }
+import ./links { Ticket }
+import ./nights { Night }
 import ./page_helpers {
   carry_by_key, finish, monday, move_count, open_on_phone, open_scrambled, restore,
   sit_out_the_party, spot,

@@ -3,7 +3,8 @@ import router
 import widgets/dialog
 import ./game
 import ./hand
-import ./nights { Night, Occasion }
+import ./nights { Night }
+import ./occasions { Occasion }
 import ./replay
 import ./stars { Stars }
 import ./words

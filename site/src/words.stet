@@ -3,7 +3,7 @@ import ./encores { Aim, Encore }
 import ./fridges { Fridge }
 import ./groceries { Item }
 import ./kitchen { Kitchen, Move }
-import ./nights { Occasion }
+import ./occasions { Occasion }
 import ./party { Dance }
 import ./recall { Mark, Review }
 

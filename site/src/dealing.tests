@@ -1,11 +1,13 @@
+import ./encores { Aim, Encore }
+import ./fridges { Fridge }
 import ./groceries { Group, Kind }
 import ./kitchen { Kitchen }
+import ./links { Ticket }
+import ./nights { Night }
 import ./rule_helpers { kinds_in }
 
 expect Night.all.map(night => Ticket { occasion: :night(night), seed: 1 }.party().par())
   == [7, 8, 11, 12, 15, 17, 21]
-
-test "a ticket's code reads back" (ticket: Ticket) { expect Ticket.parse(ticket.code()) == ticket }
 
 // Links have been shared and parties recorded, so a ticket has to go on meaning what it did.
 test "a ticket deals the party that it always has" {
@@ -56,28 +58,7 @@ test "every encore deals the parties that it always has" {
   ]
 }
 
-test "an encore's code has its level, its aim and its number" {
-  ticket = Ticket { occasion: :encore(Encore { level: 3, aim: :turns }), seed: 17 }
-  expect ticket.code() == "encore-3-turns-17" and Ticket.parse("encore-3-turns-17") == ticket
-}
-
-test "a damaged encore's code is refused" {
-  for end in ["", "-1", "-1-turns", "-1-turns-", "-1-turns-1-1", "-1-turns-4294967296"] {
-    expect Ticket.parse("encore{end}") is none
-  }
-
-  for middle in ["0-places", "9-places", "-1-places", "2-jam", "places-2"] {
-    expect Ticket.parse("encore-{middle}-1") is none
-  }
-}
-
-test "a damaged code is refused" {
-  for code in ["", "monday", "monday-", "someday-4", "monday--4", "monday-4294967296", "monday-x"] {
-    expect Ticket.parse(code) is none
-  }
-}
-
-// The check in `Ticket.party` would hide a slip in the choreography, or deal forever. So this goes
+// The check in `deal` would hide a slip in the choreography, or deal forever. So this goes
 // around it.
 test "every party that's thrown is tight, and nearly every throw gives one" {
   set_time_limit(2m)
