@@ -90,7 +90,7 @@ The kept round (`keeping`):
 - An unfinished round reads back as the same party, with just the same moves. If the door had never been closed, you come back to study it, and otherwise to tidy it. A finished round isn't kept.
 - Even if what was kept is damaged, it never gives you a finished round, a move that isn't allowed, or a party other than your link's.
 
-The stars, marks and verdict (`attempt`, `recall`):
+The stars, marks and verdict (`attempt`, `judging`, `recall`):
 
 - A fridge earns two stars or more just when every spot has the right kind of thing, facing the right way, and three just when that took no more than the stated moves plus the spare ones. Any other earns one just when it has at most half as many wrong spots as the scramble had. Putting more spots right, or taking fewer moves, never costs a star. Counting the spare moves is only tested.
 - The marks, which dances count as caught, the tallies and the verdict are as "How to play" says. Every spot has one mark, and all are exactly right just when the fridge earns two stars or more.
@@ -147,7 +147,7 @@ It's all in site/src.
 
 | | |
 |-|-|
-| The rules, with no vars or views | `groceries`, `kitchen` (moves), `fridges` (stocking), `party` (a scramble and its way back), `nights`, `encores` (levels and aims), `occasions` (either of those), `links`, `dealing`, `dancers`, `fewest` (why there's no shortcut), `attempt` (moves, undo and stars), `recall`, `record`, `lately` (the last ten parties), `round`, `keeping` (a round across a reload), `layout`, `aiming`, `words` |
+| The rules, with no vars or views | `groceries`, `kitchen` (moves), `fridges` (stocking), `party` (a scramble and its way back), `nights`, `encores` (levels and aims), `occasions` (either of those), `links`, `dealing`, `dancers`, `fewest` (why there's no shortcut), `attempt` (moves, undo and stars), `judging` (marks and catches), `recall` (tallies), `record`, `lately` (the last ten parties), `round`, `keeping` (a round across a reload), `layout`, `aiming`, `words` |
 | Their longer proofs | `proofs/` |
 | The state | `game`, `hand`, `replay` |
 | The picture | `scene`, `appliance`, `festivities`, `spots`, `art/` |

@@ -6,9 +6,10 @@ import random { Rng }
 import ./attempt { is_restored }
 import ./dancers { choose_spots }
 import ./fewest { has_no_shortcut, is_tight }
+import ./fridges { Fridge }
+import ./judging { Review }
 import ./occasions { Occasion }
 import ./party { Dance, Party }
-import ./recall { gives_nothing_away }
 
 // The dances are chosen so that every party is tight. If a slip there made one that wasn't, it
 // would be thrown again, and never reach the player. So is an encore whose dances move most of a
@@ -54,4 +55,25 @@ fn throw_party(occasion: Occasion, edit rng: Rng) -> Party? {
   }
 
   party
+}
+
+// Someone who leaves the scramble as she finds it catches none of the party's dances, and each one
+// that broke the groups has left something among strangers.
+pub fn gives_nothing_away(fridge: Fridge, party: Party) -> Bool {
+  untouched = Review { fridge, party, answer: party.scrambled() }
+  among_strangers = fridge.all_spots().filter(spot => not untouched.is_in_good_company(spot))
+  party.acts.all(
+    act => untouched.outcome(act.dance) == :missed
+      and (act.dance.step.effect != :breaks_groups
+        or among_strangers.any(spot => untouched.holds_a_dancer(spot, act.dance)))
+  )
+}
+
+pub proof fn an_untouched_scramble_catches_nothing(review: Review) {
+  require gives_nothing_away(review.fridge, review.party)
+  require review.answer == review.party.scrambled()
+  claim every act in review.party.acts { review.outcome(act.dance) == :missed }
+  claim review.recall().places.caught == 0
+  claim review.recall().groups.caught == 0
+  claim review.recall().facings.caught == 0
 }

@@ -1,10 +1,10 @@
 import ./encores { Aim, Encore }
-import ./fridges { Fridge }
 import ./groceries { Group, Kind }
 import ./kitchen { Kitchen }
 import ./links { Ticket }
 import ./nights { Night }
-import ./rule_helpers { kinds_in }
+import ./recall { Tally }
+import ./rule_helpers { example_party, kinds_in }
 
 expect Night.all.map(night => Ticket { occasion: :night(night), seed: 1 }.party().par())
   == [7, 8, 11, 12, 15, 17, 21]
@@ -84,6 +84,20 @@ test "every encore that's thrown is tight, and one throw in five at least can be
   }
 
   expect dealt >= 60
+}
+
+test "two swaps between the same shelves give themselves away, by moving most of each group" {
+  var party = Party(example_party().original())
+  party.dance(Dance { step: :hop, spots: [3, 6] })
+  expect gives_nothing_away(:compact, party)
+  party.dance(Dance { step: :hop, spots: [4, 7] })
+  expect not gives_nothing_away(:compact, party)
+}
+
+test "an encore whose first throw gave itself away is thrown again" {
+  party = (Ticket.parse("encore-2-groups-127") else panic("it's a code")).party()
+  untouched = Review { fridge: :compact, party, answer: party.scrambled() }
+  expect untouched.recall().groups == Tally { caught: 0, total: 3 }
 }
 
 fn groups_in(kitchen: Kitchen, fridge: Fridge, zone: Int) -> List<Group> {

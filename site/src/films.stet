@@ -1,7 +1,7 @@
 // The captions and buttons for the two films.
 import icons { Icon }
 import ./game
-import ./recall { Outcome }
+import ./judging { Outcome }
 import ./replay
 import ./words
 

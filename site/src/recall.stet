@@ -1,15 +1,8 @@
-// What a finished fridge says about the player's memory.
+// How much of each kind of change she caught, which is what the record saves.
 //
 // A dance that breaks the groups can be undone by anyone who knows that the sauces belong together.
 // One that keeps them can only be undone by remembering places. So the two are counted apart.
-part proofs/recall
-
 import json { Json }
-import ./attempt { is_restored, is_right, stars_for }
-import ./fridges { Fridge }
-import ./groceries { Group, Item }
-import ./kitchen { Kitchen, are_twins_traded, has_same_items }
-import ./party { Dance, Effect, Party }
 
 pub data Tally { caught: Size = 0, total: Size = 0 } where caught <= total
 Tally is Json
@@ -43,257 +36,4 @@ pub fn Recall.reading(self) -> Reading {
     (true, false) => :places_only
     (false, false) => :neither
   }
-}
-
-// How well one item was placed. One that's `nearby` is in the wrong spot, but with its own group.
-pub type Mark = exact | backward | nearby | astray
-
-// A dance is `regrouped` if it broke the groups, and she has mended them but not their order.
-pub type Outcome = undone | regrouped | missed
-
-pub data Review { fridge: Fridge, party: Party, answer: Kitchen }
-
-// The mark for whatever the player left at this spot of the fridge.
-pub fn Review.mark(self, spot: Int) -> Mark {
-  claim if @party.original().at(spot) is not none {
-    (result == :exact) == is_right(@answer, @party.original(), spot)
-  }
-
-  claim (result is :exact | :backward) == @has_right_kind(spot)
-  claim if 0 <= spot < @fridge.size() and @party.original().at(spot) is not none {
-    (result != :astray) == (@has_right_kind(spot) or @is_with_its_group(spot))
-  }
-
-  item = @answer.at(spot) else return :astray
-  wanted = @party.original().at(spot) else return :astray
-  if item.looks_like(wanted) { return :exact }
-  if item.kind == wanted.kind { return :backward }
-  if @is_in_good_company(spot) { :nearby } else { :astray }
-}
-
-// A group is together wherever it stands, so this doesn't look at the original.
-fn Review.is_in_good_company(self, spot: Int) -> Bool {
-  claim if 0 <= spot < @fridge.size() { result == @is_with_its_group(spot) }
-
-  item = @answer.at(spot) else return false
-  zone = @fridge.spots_in(@fridge.zone_of(spot))
-  zone.count(other => @answer.at(other)?.kind.group != item.kind.group) <= 1
-}
-
-spec fn Review.has_right_kind(self, spot: Int) -> Bool {
-  @answer.at(spot) is some(item) and @party.original().at(spot)?.kind == item.kind
-}
-
-// What's at this spot shares its zone with one stranger at most.
-spec fn Review.is_with_its_group(self, spot: Int) -> Bool {
-  @answer.at(spot) is not none and every a in 0..@fridge.size() {
-    every b in 0..a { not (@is_stranger(a, spot) and @is_stranger(b, spot)) }
-  }
-}
-
-spec fn Review.is_stranger(self, other: Int, spot: Int) -> Bool {
-  other / @fridge.per_shelf == spot / @fridge.per_shelf
-    and @answer.at(other)?.kind.group != @answer.at(spot)?.kind.group
-}
-
-// This spot's zone has all of its thing's group, or more of it than any had when the door reopened.
-fn Review.has_gathered(self, spot: Int) -> Bool {
-  claim if 0 <= spot < @fridge.size() { result == @is_less_split(spot) }
-
-  group = @answer.at(spot)?.kind.group else return false
-  together = @count_in(@answer, @fridge.zone_of(spot), group)
-  together == @fridge.per_shelf or every zone in 0..@fridge.zone_count() {
-    together > @count_in(@party.scrambled(), zone, group)
-  }
-}
-
-fn Review.count_in(self, kitchen: Kitchen, zone: Int, group: Group) -> Int {
-  claim result == @share_of(group, kitchen, zone)
-
-  @fridge.spots_in(zone).count(spot => kitchen.at(spot)?.kind.group == group)
-}
-
-spec fn Review.is_less_split(self, spot: Int) -> Bool {
-  group = @answer.at(spot)?.kind.group else return false
-  share = @share_of(group, @answer, spot / @fridge.per_shelf)
-  share == @fridge.per_shelf or not any zone in 0..@fridge.zone_count() {
-    @share_of(group, @party.scrambled(), zone) >= share
-  }
-}
-
-// How many things of a group one zone holds.
-spec fn Review.share_of(self, group: Group, kitchen: Kitchen, zone: Int) -> Int {
-  range_list(0, @fridge.per_shelf)
-    .count(i => kitchen.at(zone * @fridge.per_shelf + i)?.kind.group == group)
-}
-
-pub fn Review.count(self, mark: Mark) -> Int {
-  claim result == range_list(0, @fridge.size()).count(spot => @mark(spot) == mark)
-
-  @fridge.all_spots().count(spot => @mark(spot) == mark)
-}
-
-pub fn Review.outcome(self, dance: Dance) -> Outcome {
-  claim (result != :missed) == @has_caught(dance)
-  claim (result == :regrouped)
-    == (dance.step.effect == :breaks_groups and @has_caught(dance) and not @is_in_place(dance))
-
-  if dance.step == :pirouette {
-    dancers = dance.spots.filter_map(spot => @party.original().at(spot))
-    faces_right =
-      dancers.all(dancer => @lookalikes(@answer, dancer) >= @lookalikes(@party.original(), dancer))
-    return if faces_right { :undone } else { :missed }
-  }
-
-  if dance.spots.all(spot => @mark(spot) is :exact | :backward) { return :undone }
-
-  if dance.step.effect == :breaks_groups and @has_mended(dance) { :regrouped } else { :missed }
-}
-
-fn Review.has_mended(self, dance: Dance) -> Bool {
-  claim result == @is_regrouped(dance)
-
-  @fridge.all_spots()
-    .filter(spot => @holds_a_dancer(spot, dance))
-    .all(spot => @is_in_good_company(spot) and @has_gathered(spot))
-}
-
-// She left one of the dance's things at this spot, or its twin.
-fn Review.holds_a_dancer(self, spot: Int, dance: Dance) -> Bool {
-  @answer.at(spot) is some(item)
-    and dance.spots.any(home => @party.original().at(home)?.kind == item.kind)
-}
-
-pub spec fn Review.has_caught(self, dance: Dance) -> Bool {
-  match dance.step.effect {
-    :keeps_groups => @is_in_place(dance)
-    :breaks_groups => @is_in_place(dance) or @is_regrouped(dance)
-    :turns => every spot in dance.spots {
-      if @party.original().at(spot) is some(dancer) {
-        @facing_like(@answer, dancer) >= @facing_like(@party.original(), dancer)
-      }
-    }
-  }
-}
-
-// Someone who leaves the scramble as she finds it catches none of the party's dances, and each one
-// that broke the groups has left something among strangers. This decides which throws are dealt, so
-// any change in its answers changes the parties that links name.
-pub fn gives_nothing_away(fridge: Fridge, party: Party) -> Bool {
-  untouched = Review { fridge, party, answer: party.scrambled() }
-  strays = fridge.all_spots().filter(spot => not untouched.is_in_good_company(spot))
-  party.acts.all(
-    act => untouched.outcome(act.dance) == :missed
-      and (act.dance.step.effect != :breaks_groups
-        or strays.any(spot => untouched.holds_a_dancer(spot, act.dance)))
-  )
-}
-
-spec fn Review.is_in_place(self, dance: Dance) -> Bool {
-  every spot in dance.spots { @has_right_kind(spot) }
-}
-
-// Each dancer, and any twin that it has, is with its group, which is whole or less split than it
-// was.
-spec fn Review.is_regrouped(self, dance: Dance) -> Bool {
-  every spot in 0..@fridge.size() {
-    every home in dance.spots {
-      if @party.original().at(home) is some(dancer) and @answer.at(spot)?.kind == dancer.kind {
-        @is_with_its_group(spot) and @is_less_split(spot)
-      }
-    }
-  }
-}
-
-spec fn Review.facing_like(self, kitchen: Kitchen, item: Item) -> Int {
-  range_list(0, @fridge.size()).count(
-    spot => kitchen.at(spot)?.kind == item.kind and kitchen.at(spot)?.is_turned == item.is_turned
-  )
-}
-
-// How many things in the fridge are of this item's kind, and face its way.
-fn Review.lookalikes(self, kitchen: Kitchen, item: Item) -> Int {
-  claim result == @facing_like(kitchen, item)
-
-  @fridge.all_spots().count(spot => kitchen.at(spot) is some(other) and other.looks_like(item))
-}
-
-fn Review.tally(self, effect: Effect) -> Tally {
-  claim @is_tally_of(effect, result)
-
-  acts = @party.acts.filter(act => act.dance.step.effect == effect)
-  Tally { caught: acts.count(act => @outcome(act.dance) != :missed), total: acts.size }
-}
-
-spec fn Review.is_tally_of(self, effect: Effect, tally: Tally) -> Bool {
-  tally.total == @party.acts.count(act => act.dance.step.effect == effect)
-    and tally.caught
-      == @party.acts.count(act => act.dance.step.effect == effect and @has_caught(act.dance))
-}
-
-// How many spots had the right kind of thing when the door reopened, and don't now.
-pub fn Review.spoiled(self) -> Int {
-  claim result == @right_only_in(@party.scrambled(), @answer)
-
-  @fridge.all_spots().count(spot => @fits(@party.scrambled(), spot) and not @fits(@answer, spot))
-}
-
-// How many didn't then, and do now.
-pub fn Review.put_right(self) -> Int {
-  claim result == @right_only_in(@answer, @party.scrambled())
-
-  @fridge.all_spots().count(spot => @fits(@answer, spot) and not @fits(@party.scrambled(), spot))
-}
-
-fn Review.fits(self, kitchen: Kitchen, spot: Int) -> Bool {
-  kitchen.at(spot)?.kind == @party.original().at(spot)?.kind
-}
-
-spec fn Review.right_only_in(self, kitchen: Kitchen, other: Kitchen) -> Int {
-  range_list(0, @fridge.size()).count(
-    spot => kitchen.at(spot)?.kind == @party.original().at(spot)?.kind
-      and other.at(spot)?.kind != @party.original().at(spot)?.kind
-  )
-}
-
-// Shuffling each shelf sometimes undoes a dance that kept the groups, but spoils other spots.
-fn Review.places(self) -> Tally {
-  tally = @tally(:keeps_groups)
-  if @put_right() > @spoiled() { tally } else { Tally { total: tally.total } }
-}
-
-// Whether she undid a dance that kept the groups, and gets no credit for it.
-pub fn Review.has_lost_a_catch(self) -> Bool {
-  claim result
-    == (@spoiled() >= @put_right()
-      and @party.acts.any(act => act.dance.step.effect == :keeps_groups and @has_caught(act.dance)))
-
-  @places() != @tally(:keeps_groups)
-}
-
-pub fn Review.recall(self) -> Recall {
-  claim if @spoiled() >= @put_right() {
-    result.places.caught == 0
-      and result.places.total == @party.acts.count(act => act.dance.step.effect == :keeps_groups)
-  } else {
-    @is_tally_of(:keeps_groups, result.places)
-  }
-
-  claim @is_tally_of(:breaks_groups, result.groups)
-  claim @is_tally_of(:turns, result.facings)
-
-  Recall { places: @places(), groups: @tally(:breaks_groups), facings: @tally(:turns) }
-}
-
-// How many spots were right when the door opened, and are wrong now.
-pub fn Review.false_alarms(self) -> Int {
-  claim if @is_complete() {
-    result == range_list(0, @fridge.size()).count(
-      spot => is_right(@party.scrambled(), @party.original(), spot)
-        and not is_right(@answer, @party.original(), spot)
-    )
-  }
-
-  untouched = Review { ..self, answer: @party.scrambled() }
-  @fridge.all_spots().count(spot => untouched.mark(spot) == :exact and @mark(spot) != :exact)
 }

@@ -3,9 +3,9 @@ import icons { Icon }
 import widgets/tabs
 import ./films { FridgeCam, WayBack }
 import ./game
+import ./judging { Mark }
 import ./memory { Memory }
 import ./nights { Night }
-import ./recall { Mark }
 import ./replay { Showing }
 import ./stars { Stars }
 import ./week

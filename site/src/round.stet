@@ -1,11 +1,12 @@
 // One round, from studying the fridge to seeing how it went. The page can only change a round by
 // these functions, so what's claimed here holds whatever is pressed, and in whatever order.
 import ./attempt { Attempt, Stars, is_restored, spare_moves, stars_for }
+import ./dealing { gives_nothing_away }
 import ./fewest { has_no_shortcut }
+import ./judging { Review }
 import ./kitchen { Kitchen, Move, counter_size, has_same_items, played }
 import ./links { Ticket }
 import ./party { Party }
-import ./recall { Review, gives_nothing_away }
 import ./record { Record }
 
 pub type Phase = studying | closing | shut | opening | restoring | reviewing
@@ -169,11 +170,11 @@ pub fn Round.review(self) -> Review {
 
   review = Review { fridge: @ticket.occasion.fridge(), party: @party, answer: @attempt.kitchen }
   proof if @phase == :reviewing and is_restored(@attempt.kitchen, @party.original()) {
-    recall.an_exact_fridge_is_never_faulted(review)
+    judging.an_exact_fridge_is_never_faulted(review)
   }
 
   proof if @attempt.kitchen == @party.scrambled() {
-    recall.an_untouched_scramble_catches_nothing(review)
+    dealing.an_untouched_scramble_catches_nothing(review)
   }
 
   review

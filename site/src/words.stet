@@ -2,10 +2,10 @@
 import ./encores { Aim, Encore }
 import ./fridges { Fridge }
 import ./groceries { Item }
+import ./judging { Mark, Review }
 import ./kitchen { Kitchen, Move }
 import ./occasions { Occasion }
 import ./party { Dance }
-import ./recall { Mark, Review }
 
 pub fn billing(occasion: Occasion) -> Text {
   match occasion {

@@ -1,5 +1,5 @@
 // What would be unfair to the player, and never happens, whatever the rules of marking are.
-part of recall
+part of judging
 
 // The party was in this fridge, and she has put everything back into it.
 pub spec fn Review.is_complete(self) -> Bool {
@@ -31,15 +31,6 @@ pub proof fn an_exact_fridge_is_never_faulted(review: Review) {
   prove every act in review.party.acts { review.has_caught(act.dance) }
   prove review.spoiled() == 0
   prove if review.party.has_moved_something() { review.put_right() > 0 }
-}
-
-pub proof fn an_untouched_scramble_catches_nothing(review: Review) {
-  require gives_nothing_away(review.fridge, review.party)
-  require review.answer == review.party.scrambled()
-  claim every act in review.party.acts { review.outcome(act.dance) == :missed }
-  claim review.recall().places.caught == 0
-  claim review.recall().groups.caught == 0
-  claim review.recall().facings.caught == 0
 }
 
 // Keeping each group together is enough for "groups", whatever the order and whatever the shelf.
