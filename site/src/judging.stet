@@ -28,7 +28,7 @@ pub fn Review.mark(self, spot: Int) -> Mark {
 
   claim (result is :exact | :backward) == @has_right_kind(spot)
   claim if 0 <= spot < @fridge.size() and @party.original().at(spot) is not none {
-    (result != :astray) == (@has_right_kind(spot) or @is_with_its_group(spot))
+    (result != :astray) == (@has_right_kind(spot) or @is_in_good_company_spec(spot))
   }
 
   item = @answer.at(spot) else return :astray
@@ -40,32 +40,16 @@ pub fn Review.mark(self, spot: Int) -> Mark {
 
 // A group is together wherever it stands, so this doesn't look at the original.
 pub fn Review.is_in_good_company(self, spot: Int) -> Bool {
-  claim if 0 <= spot < @fridge.size() { result == @is_with_its_group(spot) }
+  claim if 0 <= spot < @fridge.size() { result == @is_in_good_company_spec(spot) }
 
   item = @answer.at(spot) else return false
   zone = @fridge.spots_in(@fridge.zone_of(spot))
   zone.count(other => @answer.at(other)?.kind.group != item.kind.group) <= 1
 }
 
-spec fn Review.has_right_kind(self, spot: Int) -> Bool {
-  @answer.at(spot) is some(item) and @party.original().at(spot)?.kind == item.kind
-}
-
-// What's at this spot shares its zone with one stranger at most.
-spec fn Review.is_with_its_group(self, spot: Int) -> Bool {
-  @answer.at(spot) is not none and every a in 0..@fridge.size() {
-    every b in 0..a { not (@is_stranger(a, spot) and @is_stranger(b, spot)) }
-  }
-}
-
-spec fn Review.is_stranger(self, other: Int, spot: Int) -> Bool {
-  other / @fridge.per_shelf == spot / @fridge.per_shelf
-    and @answer.at(other)?.kind.group != @answer.at(spot)?.kind.group
-}
-
 // This spot's zone has all of its thing's group, or more of it than any had when the door reopened.
 fn Review.has_gathered(self, spot: Int) -> Bool {
-  claim if 0 <= spot < @fridge.size() { result == @is_less_split(spot) }
+  claim if 0 <= spot < @fridge.size() { result == @has_gathered_spec(spot) }
 
   group = @answer.at(spot)?.kind.group else return false
   together = @count_in(@answer, @fridge.zone_of(spot), group)
@@ -75,23 +59,9 @@ fn Review.has_gathered(self, spot: Int) -> Bool {
 }
 
 fn Review.count_in(self, kitchen: Kitchen, zone: Int, group: Group) -> Int {
-  claim result == @share_of(group, kitchen, zone)
+  claim result == @count_in_spec(kitchen, zone, group)
 
   @fridge.spots_in(zone).count(spot => kitchen.at(spot)?.kind.group == group)
-}
-
-spec fn Review.is_less_split(self, spot: Int) -> Bool {
-  group = @answer.at(spot)?.kind.group else return false
-  share = @share_of(group, @answer, spot / @fridge.per_shelf)
-  share == @fridge.per_shelf or not any zone in 0..@fridge.zone_count() {
-    @share_of(group, @party.scrambled(), zone) >= share
-  }
-}
-
-// How many things of a group one zone holds.
-spec fn Review.share_of(self, group: Group, kitchen: Kitchen, zone: Int) -> Int {
-  range_list(0, @fridge.per_shelf)
-    .count(i => kitchen.at(zone * @fridge.per_shelf + i)?.kind.group == group)
 }
 
 pub fn Review.count(self, mark: Mark) -> Int {
@@ -118,7 +88,7 @@ pub fn Review.outcome(self, dance: Dance) -> Outcome {
 }
 
 fn Review.has_mended(self, dance: Dance) -> Bool {
-  claim result == @is_regrouped(dance)
+  claim result == @has_mended_spec(dance)
 
   @fridge.all_spots()
     .filter(spot => @holds_a_dancer(spot, dance))
@@ -131,43 +101,9 @@ pub fn Review.holds_a_dancer(self, spot: Int, dance: Dance) -> Bool {
     and dance.spots.any(home => @party.original().at(home)?.kind == item.kind)
 }
 
-pub spec fn Review.has_caught(self, dance: Dance) -> Bool {
-  match dance.step.effect {
-    :keeps_groups => @is_in_place(dance)
-    :breaks_groups => @is_in_place(dance) or @is_regrouped(dance)
-    :turns => every spot in dance.spots {
-      if @party.original().at(spot) is some(dancer) {
-        @facing_like(@answer, dancer) >= @facing_like(@party.original(), dancer)
-      }
-    }
-  }
-}
-
-spec fn Review.is_in_place(self, dance: Dance) -> Bool {
-  every spot in dance.spots { @has_right_kind(spot) }
-}
-
-// Each dancer, and any twin that it has, is with its group, which is whole or less split than it
-// was.
-spec fn Review.is_regrouped(self, dance: Dance) -> Bool {
-  every spot in 0..@fridge.size() {
-    every home in dance.spots {
-      if @party.original().at(home) is some(dancer) and @answer.at(spot)?.kind == dancer.kind {
-        @is_with_its_group(spot) and @is_less_split(spot)
-      }
-    }
-  }
-}
-
-spec fn Review.facing_like(self, kitchen: Kitchen, item: Item) -> Int {
-  range_list(0, @fridge.size()).count(
-    spot => kitchen.at(spot)?.kind == item.kind and kitchen.at(spot)?.is_turned == item.is_turned
-  )
-}
-
 // How many things in the fridge are of this item's kind, and face its way.
 fn Review.lookalikes(self, kitchen: Kitchen, item: Item) -> Int {
-  claim result == @facing_like(kitchen, item)
+  claim result == @lookalikes_spec(kitchen, item)
 
   @fridge.all_spots().count(spot => kitchen.at(spot) is some(other) and other.looks_like(item))
 }
@@ -179,20 +115,15 @@ fn Review.tally(self, effect: Effect) -> Tally {
   Tally { caught: acts.count(act => @outcome(act.dance) != :missed), total: acts.size }
 }
 
-spec fn Review.is_tally_of(self, effect: Effect, tally: Tally) -> Bool {
-  tally.total == @party.acts.count(act => act.dance.step.effect == effect)
-    and tally.caught
-      == @party.acts.count(act => act.dance.step.effect == effect and @has_caught(act.dance))
-}
-
-// How many spots had the right kind of thing when the door reopened, and don't now.
+// How many spots had the right kind of thing when the door reopened, and don't now. Unlike
+// `false_alarms`, this ignores which way things face, since it decides the credit for places.
 pub fn Review.spoiled(self) -> Int {
   claim result == @right_only_in(@party.scrambled(), @answer)
 
   @fridge.all_spots().count(spot => @fits(@party.scrambled(), spot) and not @fits(@answer, spot))
 }
 
-// How many didn't then, and do now.
+// How many didn't then, and do now, whichever way the thing faces.
 pub fn Review.put_right(self) -> Int {
   claim result == @right_only_in(@answer, @party.scrambled())
 
@@ -201,13 +132,6 @@ pub fn Review.put_right(self) -> Int {
 
 fn Review.fits(self, kitchen: Kitchen, spot: Int) -> Bool {
   kitchen.at(spot)?.kind == @party.original().at(spot)?.kind
-}
-
-spec fn Review.right_only_in(self, kitchen: Kitchen, other: Kitchen) -> Int {
-  range_list(0, @fridge.size()).count(
-    spot => kitchen.at(spot)?.kind == @party.original().at(spot)?.kind
-      and other.at(spot)?.kind != @party.original().at(spot)?.kind
-  )
 }
 
 // Shuffling each shelf sometimes undoes a dance that kept the groups, but spoils other spots.
@@ -239,7 +163,8 @@ pub fn Review.recall(self) -> Recall {
   Recall { places: @places(), groups: @tally(:breaks_groups), facings: @tally(:turns) }
 }
 
-// How many spots were right when the door opened, and are wrong now.
+// How many spots were exactly right when the door reopened, and aren't now. Unlike `spoiled`, this
+// counts a thing that she has only turned the wrong way. It's shown, and decides nothing.
 pub fn Review.false_alarms(self) -> Int {
   claim if @is_complete() {
     result == range_list(0, @fridge.size()).count(
@@ -250,4 +175,90 @@ pub fn Review.false_alarms(self) -> Int {
 
   untouched = Review { ..self, answer: @party.scrambled() }
   @fridge.all_spots().count(spot => untouched.mark(spot) == :exact and @mark(spot) != :exact)
+}
+
+// The rest of this file never runs. It states the rules a second time, for the claims above to
+// compare the code with, so don't merge the two. `f_spec` checks `f`, and the others say what they
+// check.
+
+// For `mark`.
+spec fn Review.has_right_kind(self, spot: Int) -> Bool {
+  @answer.at(spot) is some(item) and @party.original().at(spot)?.kind == item.kind
+}
+
+// What's at this spot shares its zone with one stranger at most.
+spec fn Review.is_in_good_company_spec(self, spot: Int) -> Bool {
+  @answer.at(spot) is not none and every a in 0..@fridge.size() {
+    every b in 0..a { not (@is_stranger(a, spot) and @is_stranger(b, spot)) }
+  }
+}
+
+// For `is_in_good_company_spec`.
+spec fn Review.is_stranger(self, other: Int, spot: Int) -> Bool {
+  other / @fridge.per_shelf == spot / @fridge.per_shelf
+    and @answer.at(other)?.kind.group != @answer.at(spot)?.kind.group
+}
+
+spec fn Review.has_gathered_spec(self, spot: Int) -> Bool {
+  group = @answer.at(spot)?.kind.group else return false
+  share = @count_in_spec(@answer, spot / @fridge.per_shelf, group)
+  share == @fridge.per_shelf or not any zone in 0..@fridge.zone_count() {
+    @count_in_spec(@party.scrambled(), zone, group) >= share
+  }
+}
+
+// How many things of a group one zone holds.
+spec fn Review.count_in_spec(self, kitchen: Kitchen, zone: Int, group: Group) -> Int {
+  range_list(0, @fridge.per_shelf)
+    .count(i => kitchen.at(zone * @fridge.per_shelf + i)?.kind.group == group)
+}
+
+// For `outcome`, as is `is_in_place`.
+pub spec fn Review.has_caught(self, dance: Dance) -> Bool {
+  match dance.step.effect {
+    :keeps_groups => @is_in_place(dance)
+    :breaks_groups => @is_in_place(dance) or @has_mended_spec(dance)
+    :turns => every spot in dance.spots {
+      if @party.original().at(spot) is some(dancer) {
+        @lookalikes_spec(@answer, dancer) >= @lookalikes_spec(@party.original(), dancer)
+      }
+    }
+  }
+}
+
+spec fn Review.is_in_place(self, dance: Dance) -> Bool {
+  every spot in dance.spots { @has_right_kind(spot) }
+}
+
+// Each dancer, and any twin that it has, is with its group, which is whole or less split than it
+// was.
+spec fn Review.has_mended_spec(self, dance: Dance) -> Bool {
+  every spot in 0..@fridge.size() {
+    every home in dance.spots {
+      if @party.original().at(home) is some(dancer) and @answer.at(spot)?.kind == dancer.kind {
+        @is_in_good_company_spec(spot) and @has_gathered_spec(spot)
+      }
+    }
+  }
+}
+
+spec fn Review.lookalikes_spec(self, kitchen: Kitchen, item: Item) -> Int {
+  range_list(0, @fridge.size()).count(
+    spot => kitchen.at(spot)?.kind == item.kind and kitchen.at(spot)?.is_turned == item.is_turned
+  )
+}
+
+// For `tally` and `recall`.
+spec fn Review.is_tally_of(self, effect: Effect, tally: Tally) -> Bool {
+  tally.total == @party.acts.count(act => act.dance.step.effect == effect)
+    and tally.caught
+      == @party.acts.count(act => act.dance.step.effect == effect and @has_caught(act.dance))
+}
+
+// For `spoiled` and `put_right`.
+spec fn Review.right_only_in(self, kitchen: Kitchen, other: Kitchen) -> Int {
+  range_list(0, @fridge.size()).count(
+    spot => kitchen.at(spot)?.kind == @party.original().at(spot)?.kind
+      and other.at(spot)?.kind != @party.original().at(spot)?.kind
+  )
 }

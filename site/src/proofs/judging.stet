@@ -50,9 +50,9 @@ pub proof fn whole_groups_are_always_credited(review: Review) {
     review.recall().reading() is :places_and_groups | :groups_only
   }
 
-  prove every spot in 0..review.fridge.size() { review.is_with_its_group(spot) }
-  prove every spot in 0..review.fridge.size() { review.is_less_split(spot) }
-  prove every act in review.party.acts { review.is_regrouped(act.dance) }
+  prove every spot in 0..review.fridge.size() { review.is_in_good_company_spec(spot) }
+  prove every spot in 0..review.fridge.size() { review.has_gathered_spec(spot) }
+  prove every act in review.party.acts { review.has_mended_spec(act.dance) }
 }
 
 // Another thing of the same group stands in this spot's zone.
@@ -86,13 +86,13 @@ pub proof fn a_group_left_as_split_is_never_mended(
   group: Group,
   fullest: Int,
 ) {
-  spec found = review.share_of(group, review.party.scrambled(), fullest)
+  spec found = review.count_in_spec(review.party.scrambled(), fullest, group)
 
   require review.is_complete() and has_same_items(review.answer, review.party.original())
   require any home in dance.spots { review.party.original().at(home)?.kind.group == group }
   require 0 <= fullest < review.fridge.zone_count() and found < review.fridge.per_shelf
   require every zone in 0..review.fridge.zone_count() {
-    review.share_of(group, review.answer, zone) <= found
+    review.count_in_spec(review.answer, zone, group) <= found
   }
 
   claim review.outcome(dance) != :regrouped
@@ -197,13 +197,13 @@ proof fn twins_have_one_outcome(review: Review, traded: Kitchen, a: Int, b: Int,
 
   prove every group: Group {
     every zone in 0..review.fridge.zone_count() {
-      other.share_of(group, traded, zone) == review.share_of(group, review.answer, zone)
+      other.count_in_spec(traded, zone, group) == review.count_in_spec(review.answer, zone, group)
     }
   }
 
   prove every spot in 0..review.fridge.size() {
-    other.is_less_split(spot) == review.is_less_split(spot)
+    other.has_gathered_spec(spot) == review.has_gathered_spec(spot)
   }
 
-  prove other.is_regrouped(dance) == review.is_regrouped(dance)
+  prove other.has_mended_spec(dance) == review.has_mended_spec(dance)
 }
