@@ -64,7 +64,7 @@ pub fn gives_nothing_away(fridge: Fridge, party: Party) -> Bool {
   among_strangers = fridge.all_spots().filter(spot => not untouched.is_in_good_company(spot))
   party.acts.all(
     act => untouched.outcome(act.dance) == :missed
-      and (act.dance.step.effect != :breaks_groups
+      and (act.dance.step.memory != :groups
         or among_strangers.any(spot => untouched.holds_a_dancer(spot, act.dance)))
   )
 }
@@ -75,5 +75,5 @@ pub proof fn an_untouched_scramble_catches_nothing(review: Review) {
   claim every act in review.party.acts { review.outcome(act.dance) == :missed }
   claim review.recall().places.caught == 0
   claim review.recall().groups.caught == 0
-  claim review.recall().facings.caught == 0
+  claim review.recall().turns.caught == 0
 }

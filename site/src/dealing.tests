@@ -1,9 +1,9 @@
-import ./encores { Aim, Encore }
+import ./encores { Encore }
 import ./groceries { Group, Kind }
 import ./kitchen { Kitchen }
 import ./links { Ticket }
 import ./nights { Night }
-import ./recall { Tally }
+import ./recall { MemoryKind, Tally }
 import ./rule_helpers { example_party, kinds_in }
 
 expect Night.all.map(night => Ticket { occasion: :night(night), seed: 1 }.party().par())
@@ -51,8 +51,11 @@ test "every night deals the parties that it always has" {
 
 test "every encore deals the parties that it always has" {
   set_time_limit(2m)
-  sums =
-    List.filled_by(8, i => Aim.all.sum(aim => fingerprint(:encore(Encore { level: i + 1, aim }))))
+  sums = List.filled_by(8, i => MemoryKind.all.sum(aim => fingerprint(:encore(Encore {
+    level: i + 1,
+    aim,
+  }))))
+
   expect sums == [
     1411052058, 1469790719, 219455973, 2464843596, 1826142324, 1392066796, 1862316647, 2002026670,
   ]
@@ -75,7 +78,7 @@ test "every party that's thrown is tight, and nearly every throw gives one" {
 
 test "every encore that's thrown is tight, and one throw in five at least can be dealt" {
   set_time_limit(2m)
-  encore = Encore { level: each(1..9), aim: Aim.all[each(0..3)] }
+  encore = Encore { level: each(1..9), aim: MemoryKind.all[each(0..3)] }
   var rng = random.new(2027), dealt = 0
   for _ in 0..300 {
     party = throw_party(:encore(encore), edit rng) else continue
@@ -113,11 +116,11 @@ test "each dance, by itself, keeps or breaks the groups as it says" (ticket: Tic
       Set.of(groups_in(alone.scrambled(), fridge, zone)).size > 1
     }
 
-    expect is_mixed == (act.dance.step.effect == :breaks_groups)
+    expect is_mixed == (act.dance.step.memory == :groups)
   }
 
-  expect party.acts.any(act => act.dance.step.effect == :keeps_groups)
-  expect party.acts.any(act => act.dance.step.effect == :breaks_groups)
+  expect party.acts.any(act => act.dance.step.memory == :places)
+  expect party.acts.any(act => act.dance.step.memory == :groups)
 }
 
 test "every change can be seen, and nothing is moved by two dances" (ticket: Ticket) {
@@ -168,7 +171,7 @@ test "no shorter way back exists" {
 // The search takes too long for the higher levels.
 test "no shorter way back exists from an encore of the first three levels" {
   set_time_limit(2m)
-  encore = Encore { level: each(1..4), aim: Aim.all[each(0..3)] }
+  encore = Encore { level: each(1..4), aim: MemoryKind.all[each(0..3)] }
   expect_no_shorter_way(Ticket { occasion: :encore(encore), seed: 0 })
 }
 

@@ -2,19 +2,12 @@
 import json { Json }
 import random { Rng }
 import ./fridges { Fridge }
-import ./party { Effect, Step }
+import ./party { Step }
+import ./recall { MemoryKind }
 
 pub type Level = Int where 1 <= it <= 8
 
-pub table Aim | effect: Effect {
-  places      | :keeps_groups
-  groups      | :breaks_groups
-  turns       | :turns
-}
-
-Aim is Json
-
-pub data Encore { level: Level, aim: Aim }
+pub data Encore { level: Level, aim: MemoryKind }
 Encore is Json
 
 // `aimed` is how many dances are of the aimed kind, and `other` how many are of each other kind.
@@ -37,9 +30,9 @@ pub fn Encore.fridge(self) -> Fridge {
   plan_for(@level).fridge
 }
 
-fn Encore.dances(self, effect: Effect) -> Size {
+fn Encore.dances(self, memory: MemoryKind) -> Size {
   plan = plan_for(@level)
-  if effect == @aim.effect { plan.aimed } else { plan.other }
+  if memory == @aim { plan.aimed } else { plan.other }
 }
 
 // Draws the dances, in an order that they can be danced in. The pirouettes come before anything has
@@ -49,8 +42,8 @@ pub fn Encore.program(self, edit rng: Rng) -> List<Step> {
 
   List.filled(@dances(:turns), Step.pirouette)
     + draw([:line_dance, :waltz, :tango], 1, edit rng)
-    + draw([:waltz, :tango], @dances(:keeps_groups) - 1, edit rng)
-    + draw([:conga, :gatecrash, :hop], @dances(:breaks_groups), edit rng)
+    + draw([:waltz, :tango], @dances(:places) - 1, edit rng)
+    + draw([:conga, :gatecrash, :hop], @dances(:groups), edit rng)
 }
 
 fn draw(choices: [Step], count: Size, edit rng: Rng) -> List<Step> {
@@ -65,8 +58,7 @@ fn draw(choices: [Step], count: Size, edit rng: Rng) -> List<Step> {
 pub spec fn Encore.calls_for(self, steps: [Step]) -> Bool {
   aimed = [2, 3, 3, 4, 4, 5, 5, 6][@level - 1]
   other = [1, 1, 1, 1, 2, 2, 2, 2][@level - 1]
-  steps.count(step => step.effect == :keeps_groups) == (if @aim == :places { aimed } else { other })
-    and steps.count(step => step.effect == :breaks_groups)
-      == (if @aim == :groups { aimed } else { other })
-    and steps.count(step => step.effect == :turns) == (if @aim == :turns { aimed } else { other })
+  steps.count(step => step.memory == :places) == (if @aim == :places { aimed } else { other })
+    and steps.count(step => step.memory == :groups) == (if @aim == :groups { aimed } else { other })
+    and steps.count(step => step.memory == :turns) == (if @aim == :turns { aimed } else { other })
 }

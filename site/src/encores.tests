@@ -2,7 +2,7 @@ import ./links { Ticket }
 
 // Dances are counted in this order: kept groups, broke groups, turned.
 fn count_dances(steps: [Step]) -> List<Int> {
-  Effect.all.map(effect => Int(steps.count(step => step.effect == effect)))
+  MemoryKind.all.map(memory => Int(steps.count(step => step.memory == memory)))
 }
 
 fn steps_of(encore: Encore, seed: u32) -> List<Step> {
@@ -16,9 +16,9 @@ test "an encore has the groceries and dances that its level and aim call for" (s
     (5, 20, 4, 2), (6, 20, 5, 2), (7, 24, 5, 2), (8, 24, 6, 2),
   ] {
     for (aim, dances) in [
-      (Aim.places, [aimed, other, other]),
-      (Aim.groups, [other, aimed, other]),
-      (Aim.turns, [other, other, aimed]),
+      (MemoryKind.places, [aimed, other, other]),
+      (MemoryKind.groups, [other, aimed, other]),
+      (MemoryKind.turns, [other, other, aimed]),
     ] {
       party = Ticket { occasion: :encore(Encore { level, aim }), seed }.party()
       expect party.original().fridge_size() == groceries
@@ -28,7 +28,7 @@ test "an encore has the groceries and dances that its level and aim call for" (s
 }
 
 test "which dances they are varies from deal to deal, in both of the kinds that move things" {
-  encore = Encore { level: each(1..9), aim: Aim.all[each(0..3)] }
+  encore = Encore { level: each(1..9), aim: MemoryKind.all[each(0..3)] }
   seen = Set.of(List.filled_by(20, seed => steps_of(encore, u32(seed))).flat_map(steps => steps))
   expect [Step.tango, :waltz, :hop, :gatecrash, :conga].all(step => seen.has(step))
 }

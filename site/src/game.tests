@@ -119,7 +119,7 @@ fn play(steps: [Step]) -> Int {
 
   kept = json.decode<Record>(tab.stored(:local, "fridge-party") else "")
   expect Night.all.map(night => Int(kept.stars_on(night))) == [earned, 0, 0, 0, 0, 0, 0]
-  tallies = [kept.recall.places, kept.recall.groups, kept.recall.facings]
+  tallies = [kept.recall.places, kept.recall.groups, kept.recall.turns]
   expect read_results(tab).finding.bars == tallies.map(it => "{it.caught} of {it.total}")
   earned
 }

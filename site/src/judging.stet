@@ -9,8 +9,8 @@ import ./attempt { is_restored, is_right, stars_for }
 import ./fridges { Fridge }
 import ./groceries { Group, Item }
 import ./kitchen { Kitchen, are_twins_traded, has_same_items }
-import ./party { Dance, Effect, Party }
-import ./recall { Recall, Tally }
+import ./party { Dance, Party }
+import ./recall { MemoryKind, Recall, Tally }
 
 // How well one item was placed. One that's `nearby` is in the wrong spot, but with its own group.
 pub type Mark = exact | backward | nearby | astray
@@ -73,7 +73,7 @@ pub fn Review.count(self, mark: Mark) -> Int {
 pub fn Review.outcome(self, dance: Dance) -> Outcome {
   claim (result != :missed) == @has_caught(dance)
   claim (result == :regrouped)
-    == (dance.step.effect == :breaks_groups and @has_caught(dance) and not @is_in_place(dance))
+    == (dance.step.memory == :groups and @has_caught(dance) and not @is_in_place(dance))
 
   if dance.step == :pirouette {
     dancers = dance.spots.filter_map(spot => @party.original().at(spot))
@@ -84,7 +84,7 @@ pub fn Review.outcome(self, dance: Dance) -> Outcome {
 
   if dance.spots.all(spot => @mark(spot) is :exact | :backward) { return :undone }
 
-  if dance.step.effect == :breaks_groups and @has_mended(dance) { :regrouped } else { :missed }
+  if dance.step.memory == :groups and @has_mended(dance) { :regrouped } else { :missed }
 }
 
 fn Review.has_mended(self, dance: Dance) -> Bool {
@@ -108,10 +108,10 @@ fn Review.lookalikes(self, kitchen: Kitchen, item: Item) -> Int {
   @fridge.all_spots().count(spot => kitchen.at(spot) is some(other) and other.looks_like(item))
 }
 
-fn Review.tally(self, effect: Effect) -> Tally {
-  claim @is_tally_of(effect, result)
+fn Review.tally(self, memory: MemoryKind) -> Tally {
+  claim @is_tally_of(memory, result)
 
-  acts = @party.acts.filter(act => act.dance.step.effect == effect)
+  acts = @party.acts.filter(act => act.dance.step.memory == memory)
   Tally { caught: acts.count(act => @outcome(act.dance) != :missed), total: acts.size }
 }
 
@@ -136,7 +136,7 @@ fn Review.fits(self, kitchen: Kitchen, spot: Int) -> Bool {
 
 // Shuffling each shelf sometimes undoes a dance that kept the groups, but spoils other spots.
 fn Review.places(self) -> Tally {
-  tally = @tally(:keeps_groups)
+  tally = @tally(:places)
   if @put_right() > @spoiled() { tally } else { Tally { total: tally.total } }
 }
 
@@ -144,23 +144,23 @@ fn Review.places(self) -> Tally {
 pub fn Review.has_lost_a_catch(self) -> Bool {
   claim result
     == (@spoiled() >= @put_right()
-      and @party.acts.any(act => act.dance.step.effect == :keeps_groups and @has_caught(act.dance)))
+      and @party.acts.any(act => act.dance.step.memory == :places and @has_caught(act.dance)))
 
-  @places() != @tally(:keeps_groups)
+  @places() != @tally(:places)
 }
 
 pub fn Review.recall(self) -> Recall {
   claim if @spoiled() >= @put_right() {
     result.places.caught == 0
-      and result.places.total == @party.acts.count(act => act.dance.step.effect == :keeps_groups)
+      and result.places.total == @party.acts.count(act => act.dance.step.memory == :places)
   } else {
-    @is_tally_of(:keeps_groups, result.places)
+    @is_tally_of(:places, result.places)
   }
 
-  claim @is_tally_of(:breaks_groups, result.groups)
-  claim @is_tally_of(:turns, result.facings)
+  claim @is_tally_of(:groups, result.groups)
+  claim @is_tally_of(:turns, result.turns)
 
-  Recall { places: @places(), groups: @tally(:breaks_groups), facings: @tally(:turns) }
+  Recall { places: @places(), groups: @tally(:groups), turns: @tally(:turns) }
 }
 
 // How many spots were exactly right when the door reopened, and aren't now. Unlike `spoiled`, this
@@ -215,9 +215,9 @@ spec fn Review.count_in_spec(self, kitchen: Kitchen, zone: Int, group: Group) ->
 
 // For `outcome`, as is `is_in_place`.
 pub spec fn Review.has_caught(self, dance: Dance) -> Bool {
-  match dance.step.effect {
-    :keeps_groups => @is_in_place(dance)
-    :breaks_groups => @is_in_place(dance) or @has_mended_spec(dance)
+  match dance.step.memory {
+    :places => @is_in_place(dance)
+    :groups => @is_in_place(dance) or @has_mended_spec(dance)
     :turns => every spot in dance.spots {
       if @party.original().at(spot) is some(dancer) {
         @lookalikes_spec(@answer, dancer) >= @lookalikes_spec(@party.original(), dancer)
@@ -249,10 +249,10 @@ spec fn Review.lookalikes_spec(self, kitchen: Kitchen, item: Item) -> Int {
 }
 
 // For `tally` and `recall`.
-spec fn Review.is_tally_of(self, effect: Effect, tally: Tally) -> Bool {
-  tally.total == @party.acts.count(act => act.dance.step.effect == effect)
+spec fn Review.is_tally_of(self, memory: MemoryKind, tally: Tally) -> Bool {
+  tally.total == @party.acts.count(act => act.dance.step.memory == memory)
     and tally.caught
-      == @party.acts.count(act => act.dance.step.effect == effect and @has_caught(act.dance))
+      == @party.acts.count(act => act.dance.step.memory == memory and @has_caught(act.dance))
 }
 
 // For `spoiled` and `put_right`.

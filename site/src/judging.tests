@@ -124,5 +124,5 @@ test "with no more spots put right than spoiled, no catch of places counts, and 
   expect (review.spoiled(), review.put_right()) == (spoiled, 7)
   expect review.recall().places == Tally { caught, total: 2 }
   expect review.has_lost_a_catch() == (caught == 0)
-  expect review.recall().groups.caught == 1 and review.recall().facings.caught == 1
+  expect review.recall().groups.caught == 1 and review.recall().turns.caught == 1
 }

@@ -1,9 +1,8 @@
 // Her most recent parties, and which memory they show to be her weakest.
 import json { Json }
 import ./attempt { Stars }
-import ./encores { Aim }
 import ./occasions { Occasion }
-import ./recall { Recall, Tally }
+import ./recall { MemoryKind, Recall, Tally }
 
 // A party that has been counted.
 pub data Entry { occasion: Occasion, stars: Stars, recall: Recall }
@@ -21,11 +20,11 @@ pub fn add_newest(edit lately: Lately, entry: Entry) {
 }
 
 pub fn bars(entries: [Entry]) -> Recall {
-  claim every aim: Aim { is_sum_for(aim, entries, result) }
+  claim every memory: MemoryKind { is_sum_for(memory, entries, result) }
 
   var sum = Recall {}
   for i, entry in entries {
-    invariant every aim: Aim { is_sum_for(aim, entries[..i], sum) }
+    invariant every memory: MemoryKind { is_sum_for(memory, entries[..i], sum) }
 
     sum = sum.plus(entry.recall)
   }
@@ -33,36 +32,28 @@ pub fn bars(entries: [Entry]) -> Recall {
   sum
 }
 
-spec fn is_sum_for(aim: Aim, entries: [Entry], sum: Recall) -> Bool {
-  bar(sum, aim).caught == entries.sum(entry => bar(entry.recall, aim).caught)
-    and bar(sum, aim).total == entries.sum(entry => bar(entry.recall, aim).total)
-}
-
-fn bar(recall: Recall, aim: Aim) -> Tally {
-  match aim {
-    :places => recall.places
-    :groups => recall.groups
-    :turns => recall.facings
-  }
+spec fn is_sum_for(memory: MemoryKind, entries: [Entry], sum: Recall) -> Bool {
+  sum.bar(memory).caught == entries.sum(entry => entry.recall.bar(memory).caught)
+    and sum.bar(memory).total == entries.sum(entry => entry.recall.bar(memory).total)
 }
 
 // The bar with the smallest share caught, among those that have anything to catch.
-pub fn weakest(recall: Recall) -> Aim {
+pub fn weakest(recall: Recall) -> MemoryKind {
   spec places = recall.places
   spec groups = recall.groups
-  spec turns = recall.facings
+  spec turns = recall.turns
   claim result
     == if is_weaker(turns, places) and is_weaker(turns, groups) {
-      Aim.turns
+      MemoryKind.turns
     } else if is_weaker(groups, places) {
-      Aim.groups
+      MemoryKind.groups
     } else {
-      Aim.places
+      MemoryKind.places
     }
 
-  var found = Aim.places
+  var found = MemoryKind.places
   if has_smaller_share(recall.groups, recall.places) { found = :groups }
-  if has_smaller_share(recall.facings, bar(recall, found)) { found = :turns }
+  if has_smaller_share(recall.turns, recall.bar(found)) { found = :turns }
   found
 }
 
@@ -77,7 +68,7 @@ spec fn is_weaker(a: Tally, b: Tally) -> Bool {
 }
 
 // She's never set to practice a memory that hasn't failed her lately, while another one has.
-pub proof fn a_miss_is_never_passed_over(recall: Recall, aim: Aim) {
-  require bar(recall, aim).caught < bar(recall, aim).total
-  claim bar(recall, weakest(recall)).caught < bar(recall, weakest(recall)).total
+pub proof fn a_miss_is_never_passed_over(recall: Recall, memory: MemoryKind) {
+  require recall.bar(memory).caught < recall.bar(memory).total
+  claim recall.bar(weakest(recall)).caught < recall.bar(weakest(recall)).total
 }

@@ -1,8 +1,8 @@
-fn weakest_of(places: (Size, Size), groups: (Size, Size), turns: (Size, Size)) -> Aim {
+fn weakest_of(places: (Size, Size), groups: (Size, Size), turns: (Size, Size)) -> MemoryKind {
   weakest(Recall {
     places: Tally { caught: places.0, total: places.1 },
     groups: Tally { caught: groups.0, total: groups.1 },
-    facings: Tally { caught: turns.0, total: turns.1 },
+    turns: Tally { caught: turns.0, total: turns.1 },
   })
 }
 

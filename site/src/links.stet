@@ -1,9 +1,10 @@
 // The code that names a party, in a link and in what's saved.
 import ./dealing { deal }
-import ./encores { Aim, Encore, Level }
+import ./encores { Encore, Level }
 import ./nights { Night }
 import ./occasions { Occasion }
 import ./party { Party }
+import ./recall { MemoryKind }
 
 // The same occasion and seed always give the same party, so this is all that a link has to hold.
 pub data Ticket { occasion: Occasion, seed: u32 }
@@ -26,7 +27,7 @@ pub fn Ticket.parse(code: Str) -> Ticket? {
 fn parse_encore(code: Str) -> Ticket? {
   (level, some(rest)) = code.cut('-') else return none
   (aim, some(seed)) = rest.cut('-') else return none
-  encore = Encore { level: try Level.of(try level.to_int()), aim: try Aim.from_name(aim) }
+  encore = Encore { level: try Level.of(try level.to_int()), aim: try MemoryKind.from_name(aim) }
   Ticket { occasion: :encore(encore), seed: try u32.of(try seed.to_int()) }
 }
 

@@ -56,7 +56,7 @@ view Bars(label: Str, recall: Recall) {
   <ul aria-label={label}>
     <Bar label="Changes that kept groups" tally={recall.places}/>
     <Bar label="Changes that broke groups" tally={recall.groups}/>
-    if recall.facings.total > 0 { <Bar label="Things turned around" tally={recall.facings}/> }
+    if recall.turns.total > 0 { <Bar label="Things turned around" tally={recall.turns}/> }
   </ul>
 }
 

@@ -1,17 +1,16 @@
 // A scramble. The groceries dance by the same moves that the player has, and each move is written
 // down backward, so there's always a way back and its length is known.
 import ./kitchen { Kitchen, Move, has_same_items, played }
+import ./recall { MemoryKind }
 
-// How a dance treats the natural groups, which decides what kind of memory it takes to undo it.
-pub type Effect = keeps_groups | breaks_groups | turns
-
-pub table Step | label: Str   | effect: Effect {
-  tango        | "Tango"      | :keeps_groups   // Two of one group swap.
-  waltz        | "Waltz"      | :keeps_groups   // Three of one group change places.
-  line_dance   | "Line dance" | :keeps_groups   // Two whole shelves trade.
-  hop          | "Shelf hop"  | :breaks_groups  // Two from different shelves swap.
-  gatecrash    | "Gatecrash"  | :breaks_groups  // One from the door swaps with one from a shelf.
-  conga        | "Conga"      | :breaks_groups  // Three from different groups change places.
+// `memory` is the kind that it takes to undo the dance.
+pub table Step | label: Str   | memory: MemoryKind {
+  tango        | "Tango"      | :places  // Two of one group swap.
+  waltz        | "Waltz"      | :places  // Three of one group change places.
+  line_dance   | "Line dance" | :places  // Two whole shelves trade.
+  hop          | "Shelf hop"  | :groups  // Two from different shelves swap.
+  gatecrash    | "Gatecrash"  | :groups  // One from the door swaps with one from a shelf.
+  conga        | "Conga"      | :groups  // Three from different groups change places.
   pirouette    | "Pirouette"  | :turns
 }
 
@@ -94,8 +93,8 @@ pub fn Party.par(self) -> Int { @trail.way_back.size }
 
 // It has a dance that keeps the groups and one that breaks them, so the verdict has both to go on.
 pub spec fn Party.tries_both_memories(self) -> Bool {
-  @acts.any(act => act.dance.step.effect == :keeps_groups)
-    and @acts.any(act => act.dance.step.effect == :breaks_groups)
+  @acts.any(act => act.dance.step.memory == :places)
+    and @acts.any(act => act.dance.step.memory == :groups)
 }
 
 // Some spot holds another kind of thing than it did, so there's a spot to put right.

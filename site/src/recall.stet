@@ -1,8 +1,17 @@
-// How much of each kind of change she caught, which is what the record saves.
-//
-// A dance that breaks the groups can be undone by anyone who knows that the sauces belong together.
-// One that keeps them can only be undone by remembering places. So the two are counted apart.
+// The three kinds of memory, and how much she has caught with each.
 import json { Json }
+
+// Each dance tries one of these, each has a bar, and an encore is aimed at one. They're counted
+// apart, since anyone who knows that the sauces belong together can undo a dance that breaks the
+// groups, while one that keeps them takes remembering places.
+//
+// Links and saved records hold these names, and an encore's deal depends on their order.
+pub type MemoryKind =
+  | places  // For dances that keep the groups whole.
+  | groups  // For dances that break them.
+  | turns   // For things that turn around.
+
+MemoryKind is Json
 
 pub data Tally { caught: Size = 0, total: Size = 0 } where caught <= total
 Tally is Json
@@ -13,14 +22,25 @@ fn Tally.plus(self, other: Tally) -> Tally {
 
 fn Tally.is_mostly_caught(self) -> Bool { @caught > @total / 2 }
 
-pub data Recall { places: Tally = Tally {}, groups: Tally = Tally {}, facings: Tally = Tally {} }
-Recall is Json
+// A tally for each kind of memory, under its name.
+pub data Recall { places: Tally = Tally {}, groups: Tally = Tally {}, turns: Tally = Tally {} }
+
+// Saved records have always called the third one "facings".
+Recall is Json { turns as "facings" }
+
+pub fn Recall.bar(self, memory: MemoryKind) -> Tally {
+  match memory {
+    :places => @places
+    :groups => @groups
+    :turns => @turns
+  }
+}
 
 pub fn Recall.plus(self, other: Recall) -> Recall {
   Recall {
     places: @places.plus(other.places),
     groups: @groups.plus(other.groups),
-    facings: @facings.plus(other.facings),
+    turns: @turns.plus(other.turns),
   }
 }
 

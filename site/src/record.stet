@@ -80,7 +80,7 @@ pub spec fn Record.has_counted(
     })
     and is_sum(@recall.places, before.recall.places, recall.places)
     and is_sum(@recall.groups, before.recall.groups, recall.groups)
-    and is_sum(@recall.facings, before.recall.facings, recall.facings)
+    and is_sum(@recall.turns, before.recall.turns, recall.turns)
     and @level == before.level + steps_earned(before.level, ticket.occasion, stars)
     and @lately
       == [Entry { occasion: ticket.occasion, stars, recall }]

@@ -165,7 +165,7 @@ pub fn Round.review(self) -> Review {
   claim if @attempt.kitchen == @party.scrambled() {
     result.recall().places.caught == 0
       and result.recall().groups.caught == 0
-      and result.recall().facings.caught == 0
+      and result.recall().turns.caught == 0
   }
 
   review = Review { fridge: @ticket.occasion.fridge(), party: @party, answer: @attempt.kitchen }

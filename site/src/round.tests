@@ -1,8 +1,8 @@
 import random { Rng }
-import ./encores { Aim, Encore }
+import ./encores { Encore }
 import ./nights { Night }
 import ./occasions { Occasion }
-import ./recall { Recall, Tally }
+import ./recall { MemoryKind, Recall, Tally }
 
 // This is the party that page_helpers.tests writes out.
 const monday = Ticket { occasion: :night(:monday), seed: 1 }
@@ -32,7 +32,7 @@ test "the record gets the stars and tallies of the round that ended" {
   expect round.make(:carry(14, 11)) and round.finish() and round.enter_in(edit record)
 
   caught = Tally { caught: 1, total: 1 }
-  expect record.recall == Recall { places: Tally { total: 1 }, groups: caught, facings: caught }
+  expect record.recall == Recall { places: Tally { total: 1 }, groups: caught, turns: caught }
   expect record.stars_on(:monday) == 1 and record.played == ["monday-1"]
 }
 
@@ -86,8 +86,10 @@ fn tidy_without_waste(ticket: Ticket, edit rng: Rng) -> Round {
 test "wasting no move earns three stars, whichever twin goes where" (seed: u32) {
   set_time_limit(2m)
   nights = Night.all.map(night => Occasion.night(night))
-  encores =
-    List.filled_by(24, i => Occasion.encore(Encore { level: i / 3 + 1, aim: Aim.all[i % 3] }))
+  encores = List.filled_by(24, i => Occasion.encore(Encore {
+    level: i / 3 + 1,
+    aim: MemoryKind.all[i % 3],
+  }))
 
   var rng = random.new(seed)
   for occasion in nights + encores {

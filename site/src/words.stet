@@ -1,11 +1,12 @@
 // How the page names things and places.
-import ./encores { Aim, Encore }
+import ./encores { Encore }
 import ./fridges { Fridge }
 import ./groceries { Item }
 import ./judging { Mark, Review }
 import ./kitchen { Kitchen, Move }
 import ./occasions { Occasion }
 import ./party { Dance }
+import ./recall { MemoryKind }
 
 pub fn billing(occasion: Occasion) -> Text {
   match occasion {
@@ -23,7 +24,7 @@ pub fn occasion_name(occasion: Occasion) -> Text {
   }
 }
 
-pub table aim_meaning(aim: Aim) -> Str {
+pub table aim_meaning(aim: MemoryKind) -> Str {
   :places => "changes that keep the groups"
   :groups => "changes that break the groups"
   :turns  => "things that turn around"

@@ -113,7 +113,7 @@ pub proof fn one_stranger_spoils_no_group(review: Review, spot: Int, stranger: I
 // Whole groups are never enough for "places", which takes undoing a dance that left them whole.
 pub proof fn places_are_never_credited_for_groups(review: Review) {
   require every act in review.party.acts {
-    if act.dance.step.effect == :keeps_groups {
+    if act.dance.step.memory == :places {
       any spot in act.dance.spots {
         review.answer.at(spot)?.kind != review.party.original().at(spot)?.kind
       }
