@@ -147,7 +147,7 @@ It's all in site/src.
 
 | | |
 |-|-|
-| The rules, with no vars or views | `groceries`, `kitchen` (moves), `fridges` (stocking), `party` (a scramble and its way back), `nights`, `encores` (levels and aims), `occasions` (either of those), `links`, `dealing`, `dancers`, `fewest` (why there's no shortcut), `attempt` (moves, undo and stars), `judging` (marks and catches), `recall` (tallies), `record`, `lately` (the last ten parties), `round`, `keeping` (a round across a reload), `layout`, `aiming`, `words` |
+| The rules, with no vars or views | `groceries`, `kitchen` (moves), `fridges` (stocking), `party` (a scramble and its way back), `nights`, `encores` (levels and aims), `occasions` (either of those), `links`, `dealing`, `dancers`, `fewest` (why there's no shortcut), `attempt` (moves, undo and stars), `judging` (marks and catches), `recall` (tallies), `record`, `lately` (the last ten parties), `round`, `keeping` (a round across a reload), `layout`, `aiming`, `words`, `remarks` |
 | Their longer proofs | `proofs/` |
 | The state | `game`, `hand`, `replay` |
 | The picture | `scene`, `appliance`, `festivities`, `spots`, `art/` |

@@ -2,14 +2,12 @@
 import widgets/shortcuts { Command }
 import ./aiming { Point }
 import ./game
-import ./words
-
-const instructions = "Drag a thing to any spot, and what's there goes to the counter. Or tap it, then a gap. Each carry or turn is a move."
+import ./remarks { Grip }
 
 // The spot of the item that's picked up. It stays there until it's put somewhere else.
 pub var held: Int? = none
 pub var latest_id: Int? = none
-pub var remark: Text = instructions
+pub var remark: Text = remarks.instructions
 
 // Where the item is in the picture while it's being dragged, and where it would land.
 pub var pointer: Point? = none
@@ -49,30 +47,22 @@ pub fn point_at(spot: Int) { @cursor = spot }
 
 pub fn press(spot: Int) {
   if @pointer is not none { return }  // The hand is busy with a drag.
-  from = @held else return pick_up(spot)
+  from = @held else return pick_up(spot, :tapped)
   if from == spot { return let_go() }
-  if game.kitchen.is_free(spot) { return put_down(spot) }
-  pick_up(spot)
-  @remark = "That spot's taken, so now you have the {words.label_at(game.kitchen, spot)}. To swap two things, rest one on the counter."
+  if game.kitchen.is_free(spot) { put_down(spot) } else { pick_up(spot, :instead) }
 }
 
-pub fn pick_up(spot: Int) {
+pub fn start_drag(spot: Int) { pick_up(spot, :dragged) }
+
+fn pick_up(spot: Int, grip: Grip) {
   if game.phase != :restoring { return }
   item = game.kitchen.at(spot) else {
-    @remark = "That spot is empty. Pick something up first."
+    @remark = remarks.nothing_there
     return
   }
 
   (@held, @latest_id) = (spot, item.id)
-  option = if item.kind.is_lopsided { ", or turn it around" } else { "" }
-  @remark = "You have the {item.kind.label}. Choose an empty spot{option}."
-}
-
-// Unlike something that's been tapped, something that's dragged can go to a taken spot.
-pub fn start_drag(spot: Int) {
-  pick_up(spot)
-  if @held != spot { return }
-  @remark = "You have the {words.label_at(game.kitchen, spot)}. Drop it on an empty spot, or on a taken one if the counter has room for what's there."
+  @remark = remarks.picked_up(item, grip)
 }
 
 pub fn drag_to(point: Point) {
@@ -87,18 +77,19 @@ pub fn drop() {
 fn put_down(to: Int) {
   from = @held else return
   let_go()
-  @remark = if game.make(:carry(from, to)) {
-    "The {words.label_at(game.kitchen, to)} is now on {words.place_name(game.fridge, to)}."
-  } else if game.displace(from, to) is some(resting) {
-    words.displacement(game.kitchen, game.fridge, to, resting)
-  } else {
-    "That spot's taken, and the counter is full. Put something from the counter in an empty spot first."
+  was_carried = game.make(:carry(from, to))
+  resting = if was_carried { none } else { game.displace(from, to) }
+
+  @remark = match resting {
+    some(spot) => remarks.displaced(game.kitchen, game.fridge, to, spot)
+    none if was_carried => remarks.carried(game.kitchen, game.fridge, to)
+    none => remarks.counter_full
   }
 }
 
 pub fn let_go() {
   (@held, @pointer) = (none, none)
-  @remark = instructions
+  @remark = remarks.instructions
 }
 
 pub fn reset() {
@@ -110,9 +101,9 @@ pub fn turn(spot: Int) {
   item = game.kitchen.at(spot) else return
   if game.make(:turn(spot)) {
     let_go()
-    @remark = "The {item.kind.label} now faces {words.facing(item.turned())}."
+    @remark = remarks.turned(item.turned())
   } else {
-    @remark = "There's no need to turn the {item.kind.label}. It looks the same from both sides."
+    @remark = remarks.no_need_to_turn(item)
   }
 }
 
@@ -120,12 +111,10 @@ pub fn undo() {
   if not game.can_undo { return }
   game.take_back()
   let_go()
-  @remark = "You took that move back."
+  @remark = remarks.taken_back
 }
 
 pub fn finish() {
   let_go()
-  if not game.finish() {
-    @remark = "Everything on the counter has to go back in first."
-  }
+  if not game.finish() { @remark = remarks.counter_not_clear }
 }

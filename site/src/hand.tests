@@ -33,7 +33,8 @@ test "choosing a taken spot, an empty one or the same one again moves nothing" {
   tab.click(spot(12))
   expect tab.is_visible("That spot is empty. Pick something up first.")
   carry(tab, 0, 3)
-  expect tab.has_text(css(".remark"), "That spot's taken, so now you have the jam.")
+  expect remark(tab)
+    == "That spot's taken, so now you have the jam. To swap two things, rest one on the counter."
   tab.click(spot(3))
   tab.click(spot(12))
   expect drawn(tab) == scrambled and move_count(tab) == "0 moves"

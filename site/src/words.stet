@@ -84,13 +84,6 @@ pub fn move_story(move: Move, after: Kitchen, fridge: Fridge) -> Text {
   }
 }
 
-// Says where two things are, once the one at `to` has sent the other down to `resting`.
-pub fn displacement(after: Kitchen, fridge: Fridge, to: Int, resting: Int) -> Text {
-  (hers, displaced) = (label_at(after, to), label_at(after, resting))
-  other = if displaced == hers { "other " } else { "" }
-  "The {hers} is now on {place_name(fridge, to)}, and the {other}{displaced} is on {place_name(fridge, resting)}."
-}
-
 pub fn label_at(kitchen: Kitchen, spot: Int) -> Text {
   kitchen.at(spot)?.kind.label else "empty spot"
 }
