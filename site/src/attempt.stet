@@ -79,11 +79,11 @@ spec fn mess(kitchen: Kitchen, original: Kitchen) -> Int {
 pub fn spare_moves(party: Party) -> Size {
   party.original()
     .all_spots()
-    .count(spot => any twin in 0..spot { are_stray_twins(party, spot, twin) })
+    .count(spot => any twin in 0..spot { are_misplaced_twins(party, spot, twin) })
 }
 
 // When the door reopens, these spots hold identical things, and both are meant for something else.
-fn are_stray_twins(party: Party, a: Int, b: Int) -> Bool {
+fn are_misplaced_twins(party: Party, a: Int, b: Int) -> Bool {
   party.scrambled().at(a)?.kind is some(kind)
     and party.scrambled().at(b)?.kind == kind
     and party.original().at(a)?.kind != kind

@@ -8,6 +8,7 @@ import ./game
 import ./hand
 import ./memory { Lately, Memory }
 import ./nights { Night }
+import ./second_tap
 
 type Sheet = notebook | rules
 
@@ -22,22 +23,12 @@ action share() {
   }
 }
 
-// It runs for a second after a sheet has closed.
-action settle() {
-  restart if running
-
-  await sleep(1s)
-}
-
-// Whether a press may have been meant for a sheet that has just closed. A key's has no click count.
-pub fn may_be_stray(press: PointerEvent) -> Bool { settle.running and press.click_count > 0 }
-
 pub view Extras() {
   var open: Sheet? = none
 
   fn close() {
     @open = none
-    settle()
+    second_tap.hold()
   }
 
   <div class="extras">

@@ -1,9 +1,9 @@
 // The note beside the fridge, which says what to do next.
 import icons { Icon }
-import ./extras
 import ./game
 import ./hand
 import ./results { Results }
+import ./second_tap { FinalButton }
 import ./words
 
 live heading = match game.phase {
@@ -37,9 +37,9 @@ view Studying() {
   <p>
     "The groceries dance whenever the door shuts. Remember where all {game.fridge.size()} stand, and which way they face. There's no clock."
   </p>
-  <button class="primary" on.click={if not extras.may_be_stray(event) { game.close_door() }}>
+  <FinalButton on.press={game.close_door()}>
     <Icon name={icons.refrigerator}/>"Close the door"
-  </button>
+  </FinalButton>
 }
 
 view Waiting() {
@@ -53,9 +53,9 @@ view Restoring() {
     <button disabled={not game.can_undo} on.click={hand.undo()}>
       <Icon name={icons.undo_2}/>"Undo"
     </button>
-    <button class="primary" on.click={if not extras.may_be_stray(event) { hand.finish() }}>
+    <FinalButton on.press={hand.finish()}>
       <Icon name={icons.check}/>"That's how it was"
-    </button>
+    </FinalButton>
   </div>
 }
 

@@ -66,10 +66,10 @@ fn tidy_without_waste(ticket: Ticket, edit rng: Rng) -> Round {
   (original, counter) = (ticket.party().original(), ticket.occasion.fridge().size())
   loop {
     now = copy round.kitchen()
-    strays = now.all_spots()
+    misplaced = now.all_spots()
       .filter(spot => not now.is_free(spot) and now.at(spot)?.kind != original.at(spot)?.kind)
     to = now.all_spots().first_where(spot => now.is_free(spot)) else panic("three spots are empty")
-    fitting = strays.filter(spot => to == counter or now.at(spot)?.kind == original.at(to)?.kind)
+    fitting = misplaced.filter(spot => to == counter or now.at(spot)?.kind == original.at(to)?.kind)
     from = rng.choice(fitting) else break
     expect round.make(:carry(from, to))
   }
