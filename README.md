@@ -151,7 +151,7 @@ It's all in site/src.
 | Their longer proofs | `proofs/` |
 | The state | `game`, `hand`, `replay` |
 | The picture | `scene`, `appliance`, `festivities`, `spots`, `art/` |
-| The rest of the page | `app`, `panel`, `results`, `films`, `memory`, `stars`, `week`, `extras`, `second_tap` |
+| The rest of the page | `app`, `panel`, `results`, `films`, `memory`, `stars`, `week`, `extras`, `second_tap`, `tips` |
 
 It uses Stet's look, icons, dialog, tabs, toasts, tooltips, shortcuts, and the dragging helper of extra/sortable. It leaves these parts:
 

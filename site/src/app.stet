@@ -3,7 +3,6 @@ import site
 import widgets/dialog
 import widgets/shortcuts
 import widgets/toasts
-import widgets/tooltips
 import ./extras { Extras }
 import ./game
 import ./hand
@@ -12,7 +11,7 @@ import ./panel { Panel }
 import ./record
 import ./round
 import ./scene { Scene }
-import ./spots
+import ./tips { Tips }
 import ./week { Week }
 
 const config = site.Config { base: "./" }
@@ -46,7 +45,6 @@ view Page() {
     </main>
     <dialog.ConfirmDialog/>
     <toasts.ToastList/>
-    // These are the tooltips whose words can change while they're up.
-    <tooltips.Tooltips key={(spots.outdated_tooltips, game.record.next_encore())}/>
+    <Tips/>
   </div>
 }

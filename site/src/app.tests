@@ -1,5 +1,5 @@
-import test_tabs { BrowserTab, css, open_tab, role, wait }
-import ./page_helpers { drawn, finish, monday, original, scrambled, sit_out_the_party }
+import test_tabs { css, open_tab, wait }
+import ./page_helpers { drawn, monday, original, scrambled, sit_out_the_party }
 
 with test_tabs
 
@@ -43,64 +43,4 @@ test "a damaged link says so, and goes on with a kept round" {
 test "a link opens an encore, whose note names its level and aim" {
   tab = open_tab("/?party=encore-3-turns-17")
   expect tab.is_visible("Encore · Level 3, aimed at turns") and tab.count(css(".grocery")) == 16
-}
-
-test "pointing at a grocery names it" {
-  tab = open_tab(monday)
-  tab.hover(role(:img, "shelf 2, spot 2: beet jar"))
-  wait(1s)
-  expect tab.texts(css("[role=tooltip]")) == ["beet jar"]
-}
-
-test "the keyboard can name a grocery too" {
-  tab = open_tab(monday)
-  tab.focus("Close the door")
-  for key in ["shift+tab", "down", "right"] { tab.press(key) }
-  wait(1s)
-  expect tab.texts(css("[role=tooltip]")) == ["beet jar"]
-}
-
-// What a pointer can press in the fridge, or rest on anywhere for a name.
-const pointable = ":is(.spot, [data-tip])"
-
-fn note_the_focus(tab: BrowserTab, edit reached: List<Text>) {
-  focused = css("{pointable}:focus")
-  if tab.count(focused) == 0 or reached.has(tab.name_of(focused)) { return }
-  reached.push(tab.name_of(focused))
-  if tab.attribute(focused, "data-tip") is some(tip) {
-    wait(400ms)
-    expect tab.texts(css("[role=tooltip]")) == [tip]
-  }
-}
-
-// Tabs from the first night to the note, and then tries each arrow from everything that's found.
-fn count_reached_by_keys(tab: BrowserTab) -> Int {
-  var reached = List<Text>(), next = 0
-  tab.focus(css(".note"))
-  for _ in 0..12 {
-    tab.press("shift+tab")
-    note_the_focus(tab, edit reached)
-  }
-
-  while reached.get(next) is some(name) {
-    from = css("[aria-label='{name}']")
-    for key in ["left", "right", "up", "down"] {
-      tab.press_in(from, key)
-      note_the_focus(tab, edit reached)
-    }
-
-    next += 1
-  }
-
-  reached.size
-}
-
-test "in every fridge, all through a round, the keys reach whatever a pointer can" {
-  set_time_limit(5m)
-  tab = open_tab("/?party={each("monday", "wednesday", "friday", "sunday")}-1")
-  expect count_reached_by_keys(tab) == tab.count(css(pointable))
-  sit_out_the_party(tab)
-  expect count_reached_by_keys(tab) == tab.count(css(pointable))
-  finish(tab)
-  expect count_reached_by_keys(tab) == tab.count(css(pointable))
 }

@@ -1,9 +1,5 @@
-import test_tabs { BrowserTab, css, open_tab, role, wait }
-import ./groceries { Kind }
-import ./page_helpers {
-  drawn, drawn_at, finish, leave_untouched, monday, open_scrambled, original, scrambled, spot, swap,
-  turn_around,
-}
+import test_tabs { BrowserTab, css, wait }
+import ./page_helpers { drawn, finish, open_scrambled, original, scrambled, swap, turn_around }
 
 with test_tabs
 
@@ -72,76 +68,4 @@ test "the groceries only wake up on camera, where the dancers get the spotlight"
   expect tab.count(css(".face")) == 12 and tab.texts(css(".plaque")) == ["Fridge cam"]
   expect tab.count(css(".featured")) == 2
   expect tab.count(css(".featured [data-kind=mustard], .featured [data-kind=cheese]")) == 2
-}
-
-fn tooltips(tab: BrowserTab) -> List<Text> { tab.texts(css("[role=tooltip]")) }
-
-test "a tooltip doesn't go on saying cheese once the mustard has taken its spot" {
-  tab = open_scrambled()
-  finish(tab)
-  tab.click("Fridge cam")
-  tab.hover(spot(2))
-  wait(1s)
-  expect tooltips(tab) == ["cheese"]
-
-  // A tooltip also stays up while the mouse is on it.
-  if each(false, true) { tab.hover(role(:tooltip)) }
-  wait(10s)
-  expect drawn(tab) == scrambled and tooltips(tab).all(tip => tip == "mustard")
-}
-
-// Any tooltip has to name what's drawn at the spot that `target` finds, all through the time.
-fn watch_the_tooltip(tab: BrowserTab, target: Str, time: Duration) {
-  for _ in 0..time.ms() / 200 {
-    for tip in tooltips(tab) {
-      number = tab.attribute(target, "id")?.strip_prefix("spot-")?.to_int() else panic("no spot")
-      expect tip == Kind.from_name(drawn_at(tab, number).replace("*", ""))?.label
-    }
-
-    wait(200ms)
-  }
-}
-
-test "all through a film, a tooltip names what's there, whenever the mouse or the focus came" {
-  set_time_limit(2m)
-  (film, frame_time) = each(("Fridge cam", 2400ms), ("Way back", 1200ms))
-  (tab, is_by_key) = (open_scrambled(), each(false, true))
-  finish(tab)
-
-  // The third spot and the rack trade things, and the counter is filled and emptied.
-  for number in [2, 11, 12] {
-    for delay in [0ms, 2 * frame_time - 100ms] {
-      for choice in ["Original", film] { tab.press_in(role(:tab, choice), "enter") }
-      wait(delay)
-      if is_by_key { tab.focus(spot(number)) } else { tab.hover(spot(number)) }
-      watch_the_tooltip(tab, spot(number), 9s)
-      expect tab.is_focused(spot(number)) == is_by_key
-      if not is_by_key { tab.hover(css("h1")) }
-    }
-  }
-}
-
-// A screen reader or a voice can press a button with no key or pointer, which would hide a tooltip.
-test "a tooltip doesn't outlast its grocery when a button changes the picture" {
-  button = each("Close the door", "Yours", "Friday, 0 of 3 stars")
-  tab = open_tab(monday)
-  if button == "Yours" { leave_untouched(tab) }
-  tab.hover(spot(2))
-  wait(1s)
-  expect tooltips(tab) == ["cheese"]
-  tab.fire_event(button, "click")
-  wait(1s)
-
-  // Friday's fridge has more spots, so another one comes under the mouse.
-  watch_the_tooltip(tab, css(".spot:hover"), 5s)
-}
-
-test "a film leaves a tooltip alone while it's still true" {
-  tab = open_scrambled()
-  finish(tab)
-  tab.click("Way back")
-  (target, tip) = each((spot(3), "jam"), (css("nav button:first-child"), "A quiet get-together"))
-  tab.hover(target)
-  wait(10s)
-  expect tooltips(tab) == [tip]
 }

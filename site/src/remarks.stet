@@ -17,9 +17,11 @@ pub type Grip = tapped | instead | dragged
 pub fn picked_up(item: Item, grip: Grip) -> Text {
   name = item.kind.label
   match grip {
-    :tapped if item.kind.is_lopsided => "You have the {name}. Choose an empty spot, or turn it around."
+    :tapped if item.kind.is_lopsided =>
+      "You have the {name}. Choose an empty spot, or turn it around."
     :tapped => "You have the {name}. Choose an empty spot."
-    :instead => "That spot's taken, so now you have the {name}. To swap two things, rest one on the counter."
+    :instead =>
+      "That spot's taken, so now you have the {name}. To swap two things, rest one on the counter."
     :dragged => "You have the {name}. Drop it on an empty spot, or on a taken one if the counter has room for what's there."
   }
 }

@@ -9,11 +9,8 @@ import ./game
 import ./hand
 import ./layout
 import ./replay
+import ./tips { KeepFresh }
 import ./words
-
-// A tooltip keeps the words that it opened with. So this counts the times that a spot has changed
-// under the pointer or the focus, and the page starts its tooltips over at each.
-pub var outdated_tooltips = 0
 
 live drag = dragging.drag<Int>(
   on.lift: lift(value),
@@ -83,16 +80,7 @@ view Frame(spot: Int, children: view()) {
 
 // A spot that can only be looked at. A mistake there gets a bubble with the other side's item.
 view Still(spot: Int) {
-  live name = replay.shown.at(spot)?.kind.label
-
-  task outdate_the_tooltip {
-    restart on @name
-
-    // The pointer may have gone on from the spot to its tooltip, which then stays up.
-    attended = Window.find("#spot-{spot}:is(:hover, :focus), [role=tooltip]:hover", "id")
-    if not attended.is_empty() { @outdated_tooltips += 1 }
-  }
-
+  name = replay.shown.at(spot)?.kind.label
   mark = game.review.mark(spot)
   instead = if mark == :exact { none } else { replay.compared?.at(spot) }
   remark = if instead is none { "" } else { ", instead of {words.item_name(instead)}" }
@@ -103,7 +91,7 @@ view Still(spot: Int) {
     class.mistake={instead is not none}
     role="img"
     aria-label="{describe(spot)}{remark}"
-    data-tip={@name}
+    data-tip={name}
     data-mark={instead.map(_ => mark.name)}
     tabindex={if hand.cursor == spot { 0 } else { -1 }}
     on.focus={hand.point_at(spot)}
@@ -114,6 +102,7 @@ view Still(spot: Int) {
       </svg>
     }
   </div>
+  <KeepFresh tip={name} id="spot-{spot}"/>
 }
 
 view SpotButton(spot: Int) {

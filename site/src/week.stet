@@ -7,6 +7,7 @@ import ./nights { Night }
 import ./occasions { Occasion }
 import ./replay
 import ./stars { Stars }
+import ./tips { KeepFresh }
 import ./words
 
 const question = "Leave this fridge as it is?"
@@ -53,6 +54,8 @@ fn open(occasion: Occasion) {
 }
 
 pub view Week() {
+  encore_tip = words.encore_title(game.record.next_encore())
+
   <nav aria-label="Nights">
     for night in Night.all {
       stars = game.record.stars_on(night)
@@ -71,11 +74,12 @@ pub view Week() {
       class="plain encore"
       aria-label="Encore, level {game.record.level}"
       aria-current={game.ticket.occasion is :encore(_)}
-      data-tip={words.encore_title(game.record.next_encore())}
+      data-tip={encore_tip}
       on.click={open_encore()}
     >
       "Encore"
       <small>"Level {game.record.level}"</small>
     </button>
+    <KeepFresh tip={encore_tip}/>
   </nav>
 }

@@ -1,7 +1,7 @@
 import test_tabs { BrowserTab, css, open_tab, wait }
 import ./page_helpers {
-  carry, carry_by_key, drawn, finish, level, monday, move_count, open_on_phone, open_scrambled,
-  open_with_record, play_perfectly, repeat_notice, restore, sit_out_the_party, spot,
+  carry, carry_by_key, drawn, finish, monday, move_count, open_on_phone, open_scrambled,
+  open_with_record, repeat_notice, restore, sit_out_the_party, spot,
 }
 
 with test_tabs
@@ -139,14 +139,4 @@ test "in any window, all eight choices and the corner's buttons hold their words
   tab.resize(320, 568)
   tab.click("Encore, level 1")
   expect tonight(tab) == "Encore, level 1"
-}
-
-test "the Encore button's tooltip doesn't outlast a level that another tab has changed" {
-  (tab, other) = (open_tab(monday), open_tab("/?party=encore-1-places-5"))
-  tab.hover(css("nav .encore"))
-  wait(1s)
-  expect tab.texts(css("[role=tooltip]")) == ["Level 1, aimed at places"]
-  play_perfectly(other)
-  expect level(tab) == "Level 2"
-  expect tab.texts(css("[role=tooltip]")).all(tip => tip == "Level 2, aimed at places")
 }
