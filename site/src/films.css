@@ -5,7 +5,3 @@
 
 .controls { display: flex; align-items: center; gap: 0.4rem; }
 .controls span { margin-left: auto; color: #665a68; }
-
-@media (width < 20rem) {
-  .controls { flex-wrap: wrap; }
-}

@@ -13,9 +13,3 @@ ol li { display: flex; align-items: center; justify-content: space-between; gap:
 
 .track { overflow: hidden; height: 0.55rem; border-radius: 1rem; background: #fff; }
 .track div { height: 100%; border-radius: inherit; background: #23866f; }
-
-/* With enlarged text on a phone, each bar goes under its label. */
-@media (width < 20rem) {
-  ul { grid-template-columns: minmax(0, 1fr) auto; }
-  ul span { grid-column: 1 / -1; }
-}

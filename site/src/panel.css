@@ -51,8 +51,3 @@
   .note { padding: 1.1rem; gap: 0.6rem; }
   .note :global(h2) { font-size: 1.4rem; }
 }
-
-/* With enlarged text on a phone, each button gets a line of its own. */
-@media (width < 20rem) {
-  .note :global(.buttons) { flex-direction: column; }
-}

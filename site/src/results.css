@@ -18,7 +18,3 @@ li { margin: 0; }
   border-radius: 5px;
   vertical-align: -0.2rem;
 }
-
-@media (width < 20rem) {
-  .score { flex-wrap: wrap; }
-}

@@ -59,8 +59,3 @@ button.free { cursor: default; touch-action: auto; }
 @container (max-height: 28rem) {
   .turn { min-height: 1.9rem; height: 1.9rem; gap: 0.2rem; padding: 0 0.5rem; font-size: 0.8rem; }
 }
-
-/* With enlarged text on a phone, it would reach the window's edge from the outermost spots. */
-@media (width < 20rem) {
-  .turn { min-height: 1.4rem; height: 1.4rem; padding: 0 0.3rem; }
-}

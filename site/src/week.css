@@ -33,8 +33,3 @@ button[aria-current="true"] { background: var(--paper); color: var(--ink); }
   button { font-size: 0.8rem; }
   button > :global(.stars) { font-size: 0.62rem; }
 }
-
-/* Only enlarged text makes a phone this narrow. The choices then take two rows. */
-@media (width < 20rem) {
-  nav { display: grid; grid-template-columns: repeat(4, 1fr); }
-}
