@@ -23,6 +23,8 @@ test "the notebook adds up every round, until it's started afresh" {
   ]
 
   tab.click("Start afresh")
+  expect tab.is_visible("Forget all your stars and rounds?")
+  expect tab.is_visible("Your encores go back to level 1.")
   tab.click("Cancel")
   expect tab.count(css("nav .earned")) == 3
   tab.click("Start afresh")

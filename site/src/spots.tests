@@ -151,6 +151,7 @@ test "on a phone that's on its side, a tap on the gap under the fish carries it 
 const milk_on_butter =
   "milk - mustard jam beets pickles melon melon carrot ketchup soy cheese butter - -"
 
+// This is the round that README.md plays.
 test "a drop on a taken spot sends what stood there to the counter, and can earn three stars" {
   tab = open_scrambled()
   tab.drag(spot(1), spot(0))
